@@ -1,0 +1,20 @@
+# Notes
+
+## Open questions about the spec
+- **Must breaths and slides take strict turns?** The spec says that the player "alternates" them, but
+  only counts breaths. Here they come in any order, and slides are free.
+- **Can an otter hole freeze?** Here it can't. A breath blows over it, and it stops a slide as any
+  open water does. So no lake is lost by icing an otter in.
+- **Can the dragon walk on the bank?** Here it can't, or every corner would be in reach. It starts
+  on one square of ice, and a slide stops on the last ice before the bank.
+- **How long is "a short line"?** Three squares, counting any that are already ice.
+
+## Rules that must always hold
+1. Ice never thaws. Banks, rocks and otter holes never change.
+2. A slide always ends at the first obstacle, and the dragon is never anywhere but on ice.
+3. A breath freezes all the water in the short line ahead and nothing else, and costs exactly one of
+   the breaths that are left.
+4. I win when every water square but the otter holes is frozen, and never before.
+5. Each lake can be finished with the breaths given.
+6. A move that's refused costs me nothing, and taking a move back puts everything as it was.
+7. A hint never leads me astray, and never tells me to give up on a lake that I could finish.
