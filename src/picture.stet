@@ -1,0 +1,42 @@
+// Lakes as text, with a line for each row and a space between squares.
+import ./lake { Lake, Spot, Square }
+
+const dragon_symbol = 'D'
+
+pub type PictureError = unknown_symbol | not_one_dragon
+
+// Returns the lake and the dragon's spot, which is ice.
+pub fn parse(picture: Str) -> (Lake, Spot) {
+  var rows = List<List<Square>>(), dragons = List<Spot>()
+  for row, line in picture.lines() {
+    var squares = List<Square>()
+    for symbol in line.words() {
+      if symbol == "{dragon_symbol}" {
+        dragons.push(Spot { row, column: squares.size })
+        squares.push(:ice)
+      } else {
+        squares.push(parse_square(symbol))
+      }
+    }
+
+    rows.push(squares)
+  }
+
+  [dragon] = dragons else fail PictureError.not_one_dragon
+  (Lake { rows }, dragon)
+}
+
+fn parse_square(symbol: Str) -> Square {
+  Square.all.first_where(square => "{square.symbol}" == symbol)
+    else fail PictureError.unknown_symbol
+}
+
+test "a picture gives the squares, and ice under the dragon" {
+  (lake, dragon) = parse("# ~ o\n^ . D")
+  expect lake == Lake { rows: [[:bank, :water, :otter_hole], [:rock, :ice, :ice]] }
+  expect dragon == Spot { row: 1, column: 2 }
+}
+
+expect parse("~ ~") fails :not_one_dragon
+expect parse("D D") fails :not_one_dragon
+expect parse("D x") fails :unknown_symbol
