@@ -1,0 +1,81 @@
+// The rules of play: which moves are allowed, what they cost, and when a lake is won.
+import ./lake { Direction, Lake, Spot, Square }
+import ./picture
+
+pub type Move = slide(Direction) | breathe(Direction)
+pub type Refusal = blocked(Square) | out_of_breath | nothing_to_freeze
+
+pub type Position { pub readonly lake: Lake, pub readonly dragon: Spot, pub readonly breaths: Size }
+  claim @lake.at(@dragon) == :ice
+
+pub fn Position.from_picture(text: Str, breaths: Size) -> Position {
+  (lake, dragon) = picture.parse(text)
+  if lake.at(dragon) != :ice { panic("a picture has ice under its dragon") }
+  Position { lake, dragon, breaths }
+}
+
+pub fn Position.is_won(self) -> Bool {
+  claim result == every spot: Spot { @lake.at(spot) != :water }
+
+  @lake.water_left() == 0
+}
+
+pub fn Position.after(self, move: Move) -> Position {
+  // Ice never thaws. All that can happen to a square is that water freezes.
+  claim if succeeds {
+    every spot: Spot {
+      result.lake.at(spot) == @lake.at(spot)
+        or (@lake.at(spot) == :water and result.lake.at(spot) == :ice)
+    }
+  }
+
+  // A slide is free, crosses only ice, and ends just before the first square that isn't ice.
+  claim if move is :slide(direction) {
+    if @lake.at(@dragon.ahead(direction, 1)) == :ice {
+      succeeds
+        and result.lake == @lake
+        and result.breaths == @breaths
+        and result.dragon == @dragon.ahead(direction, @lake.slide_length(@dragon, direction))
+        and @lake.at(result.dragon.ahead(direction, 1)) != :ice
+    } else {
+      fails
+    }
+  }
+
+  // A breath is allowed exactly when one is left and it would freeze something.
+  claim if move is :breathe(direction) {
+    succeeds == (@breaths > 0 and any spot: Spot { @lake.would_freeze(@dragon, direction, spot) })
+  }
+
+  // It costs one breath, and freezes its line and nothing else.
+  claim if move is :breathe(direction) and succeeds {
+    result.breaths == @breaths - 1 and result.dragon == @dragon and every spot: Spot {
+      result.lake.at(spot)
+        == if @lake.would_freeze(@dragon, direction, spot) { :ice } else { @lake.at(spot) }
+    }
+  }
+
+  match move {
+    :slide(direction) => {
+      length = @lake.slide_length(@dragon, direction)
+      if length == 0 { fail Refusal.blocked(@lake.at(@dragon.ahead(direction, 1))) }
+      Position { ..copy self, dragon: @dragon.ahead(direction, length) }
+    }
+    :breathe(direction) => {
+      if @breaths == 0 { fail Refusal.out_of_breath }
+      var lake = copy @lake
+      if lake.freeze_line(@dragon, direction) == 0 { fail Refusal.nothing_to_freeze }
+      Position { lake, dragon: @dragon, breaths: @breaths - 1 }
+    }
+  }
+}
+
+// Whether these moves are all allowed, and leave the lake won.
+pub fn Position.is_won_by(self, moves: [Move]) -> Bool {
+  var position = copy self
+  for move in moves {
+    position = position.after(move) catch _ { return false }
+  }
+
+  position.is_won()
+}
