@@ -31,6 +31,28 @@ fn parse_square(symbol: Str) -> Square {
     else fail PictureError.unknown_symbol
 }
 
+// Draws the lake inside a border of bank.
+pub fn draw(lake: Lake, dragon: Spot) -> Text {
+  width = lake.rows.map(row => row.size).max() else 0
+  var lines = List<Text>()
+  for row in -1..=lake.rows.size {
+    var line = " "
+    for column in -1..=width {
+      spot = Spot { row, column }
+      line.add(" {if spot == dragon { dragon_symbol } else { lake.at(spot).symbol }}")
+    }
+
+    lines.push(line)
+  }
+
+  lines.join("\n")
+}
+
+test "a drawing has a border, and fills out short rows with bank" {
+  (lake, dragon) = parse("~ o .\n^ D")
+  expect draw(lake, dragon) == "  # # # # #\n  # ~ o . #\n  # ^ D # #\n  # # # # #"
+}
+
 test "a picture gives the squares, and ice under the dragon" {
   (lake, dragon) = parse("# ~ o\n^ . D")
   expect lake == Lake { rows: [[:bank, :water, :otter_hole], [:rock, :ice, :ice]] }

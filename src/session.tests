@@ -1,0 +1,51 @@
+// Returns the reply to the last of these lines.
+fn last_reply(lake: Number, lines: [Str]) -> Text {
+  var session = Session.new(lake), reply = ""
+  for line in lines { reply = session.reply(line) }
+  reply
+}
+
+test "a reply tells what happened, and shows the lake and the breaths left" {
+  expect last_reply(1, ["be e bs"]) == """
+    The dragon breathes east and freezes 3 squares.
+    The dragon slides 3 squares east and flumps into the snowy bank.
+    The dragon breathes south and freezes 3 squares.
+
+      # # # # # #
+      # . . . D #
+      # # # # . #
+      # # # # . #
+      # ~ ~ ~ . #
+      # # # # # #
+
+    Breaths left: 1 of 3. Water left: 3.
+    """
+}
+
+test "each obstacle has its own way to end a slide" {
+  expect last_reply(2, ["be e"]).contains("3 squares east and teeters at the water's edge.")
+  expect last_reply(6, ["bn n be e"]).contains("1 square east and bonks its nose on a rock.")
+  expect last_reply(6, ["bn n"]).contains("1 square north and stops nose to nose with an otter.")
+}
+
+test "a refused move is free, and ends the line" {
+  reply = last_reply(1, ["be s e bs"])
+  expect reply.contains(
+    "can't slide south: the bank is in the way.\nSkipped the 2 moves after that."
+  )
+  expect reply.ends_with("Breaths left: 2 of 3. Water left: 6.")
+  expect last_reply(1, ["be be"])
+    .contains("can't breathe east: there's nothing to freeze that way.")
+  expect last_reply(1, ["e"]).contains("can't slide east: open water is in the way.")
+}
+
+test "a line with a mistake in it plays nothing" {
+  expect last_reply(1, ["be e oops"]).contains("Type help")
+  expect last_reply(1, ["be breathe"]).starts_with("Which way?")
+  expect last_reply(1, ["be e oops", ""]) == last_reply(1, [""])
+}
+
+test "running out of breath isn't a win" {
+  reply = last_reply(3, ["bs s be bw n bw w bs"])
+  expect reply.contains("out of breath") and not reply.contains("glazed")
+}

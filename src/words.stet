@@ -1,0 +1,102 @@
+// What the game says.
+import ./game { Game }
+import ./lake { Square }
+import ./notation { NotationError }
+import ./position { Move, Position, Refusal }
+import ./puzzles
+
+pub const welcome = """
+  THE DRAGON GLAZES THE LAKE
+
+  A young frost dragon wants the lake finished by morning. Freeze all of the
+  water, but for the otters' holes, before the dragon runs out of breath.
+  """
+
+pub const help = """
+  A breath freezes the water in the three squares ahead. On ice the dragon can't
+  stop: it slides until it meets a bank, a rock or open water. Slides are free.
+
+    D dragon   ~ water   . ice   o otter hole   ^ rock   # bank
+
+    bn be bs bw   breathe north (up), east, south or west
+    n e s w       slide that way; several moves fit on a line, as in: be e bs
+    look, help, quit
+  """
+
+pub const goodbye = "The dragon tucks its nose under its tail. Good night."
+
+pub fn heading(game: Game) -> Text {
+  "Lake {game.number} of {puzzles.all.size}: {game.puzzle().name}\n{game.puzzle().intro}"
+}
+
+pub fn status(game: Game) -> Text {
+  position = game.position
+  counts = "Breaths left: {position.breaths} of {game.puzzle().start.breaths}. Water left: {position.lake.water_left()}."
+  if position.is_won() {
+    "{counts}\n{game.puzzle().name} is glazed from bank to bank!"
+  } else if position.breaths == 0 {
+    "{counts}\nThe dragon is out of breath, and the lake isn't finished."
+  } else {
+    counts
+  }
+}
+
+pub fn move_made(move: Move, before: Position, after: Position) -> Text {
+  match move {
+    :breathe(direction) => {
+      frozen = before.lake.water_left() - after.lake.water_left()
+      "The dragon breathes {direction.name} and freezes {squares(frozen)}."
+    }
+    :slide(direction) => {
+      length = before.lake.slide_length(before.dragon, direction)
+      obstacle = after.lake.at(after.dragon.ahead(direction, 1))
+      "The dragon slides {squares(length)} {direction.name} and {stopping_at(obstacle)}."
+    }
+  }
+}
+
+pub fn move_refused(move: Move, refusal: Refusal) -> Text {
+  attempt = match move {
+    :slide(direction) => "slide {direction.name}"
+    :breathe(direction) => "breathe {direction.name}"
+  }
+
+  reason = match refusal {
+    :blocked(square) => "{obstacle_name(square)} is in the way"
+    :out_of_breath => "no breaths are left"
+    :nothing_to_freeze => "there's nothing to freeze that way"
+  }
+
+  "The dragon can't {attempt}: {reason}."
+}
+
+pub fn moves_skipped(count: Int) -> Text {
+  "Skipped the {count.with_noun("move", "moves")} after that."
+}
+
+pub table not_understood(error: NotationError) -> Str {
+  :unknown_word => "The dragon tilts its head. Type help to see the words that it knows."
+  :no_direction => "Which way? Add north, east, south or west."
+}
+
+fn squares(count: Int) -> Text { count.with_noun("square", "squares") }
+
+fn stopping_at(obstacle: Square) -> Str {
+  match obstacle {
+    :bank => "flumps into the snowy bank"
+    :rock => "bonks its nose on a rock"
+    :otter_hole => "stops nose to nose with an otter"
+    :water => "teeters at the water's edge"
+    :ice => panic("ice never stops a slide")
+  }
+}
+
+fn obstacle_name(obstacle: Square) -> Str {
+  match obstacle {
+    :bank => "the bank"
+    :rock => "a rock"
+    :otter_hole => "an otter hole"
+    :water => "open water"
+    :ice => panic("ice never blocks a slide")
+  }
+}
