@@ -2,20 +2,29 @@
 import ./notation
 import ./position { Move }
 
-pub type Command = moves(List<Move>) | look | help | quit
+pub type Count = Int where it >= 1
+pub type Command = moves(List<Move>) | undo(Count) | restart | look | help | quit
+pub type BadCount {}
 
 // A line is read whole, so a typing mistake anywhere in it plays none of its moves.
 pub fn parse(line: Str) -> Command {
   text = line.lower_ascii()
   match text.words().list() {
     [] | ["look"] => :look
+    ["undo" | "u"] => :undo(1)
+    ["undo" | "u", count] => :undo(parse_count(count) else fail BadCount {})
+    ["restart" | "r"] => :restart
     ["help" | "?"] => :help
     ["quit" | "q" | "exit"] => :quit
     else => :moves(notation.parse_moves(text))
   }
 }
 
+fn parse_count(word: Str) -> Count? { Count.of(try word.to_int()) }
+
 expect parse("  ") == :look
 expect parse(" QUIT ") == :quit
 expect parse("Breathe East e") == :moves([:breathe(:east), :slide(:east)])
 expect parse("be quit") fails :unknown_word
+expect parse("u") == :undo(1) and parse("undo 12") == :undo(12)
+expect parse("undo {each("0", "-1", "all", "99999999999999999999")}") fails BadCount {}

@@ -1,8 +1,12 @@
-// One attempt at one lake.
+// One attempt at one lake, whose moves can be taken back.
 import ./position { Move, Position }
 import ./puzzles { Number, Puzzle }
 
-pub type Game { pub readonly number: Number, pub readonly position: Position }
+pub type Game {
+  pub readonly number: Number,
+  pub readonly position: Position,
+  pub readonly past: List<Position> = [],  // The position before each move, oldest first.
+}
 
 pub fn Game.new(number: Number) -> Game {
   Game { number, position: puzzles.numbered(number).start }
@@ -12,7 +16,33 @@ pub fn Game.puzzle(self) -> read Puzzle { puzzles.numbered(@number) }
 
 pub fn Game.play(edit self, move: Move) {
   claim if succeeds { @position == (old @position).after(move) }
+  claim if succeeds {
+    @past == old @past + [old @position] and @number == old @number
+  }
+
   claim if fails { self == old self }
 
-  @position = @position.after(move)
+  next = @position.after(move)
+  @past.push(replace(edit @position, next))
+}
+
+pub fn Game.undo(edit self, count: Int) {
+  require 1 <= count <= @past.size
+
+  claim @position == (old @past)[(old @past).size - count]
+  claim @past == (old @past)[..(old @past).size - count] and @number == old @number
+
+  kept = @past.size - count
+  @position = @past[kept]
+  @past.truncate(kept)
+}
+
+// Taking back a move restores the whole game.
+pub fn undo_reverses_play(game: Game, move: Move) -> Bool {
+  claim result
+
+  var changed = copy game
+  changed.play(move) catch _ { return changed == game }
+  changed.undo(1)
+  changed == game
 }

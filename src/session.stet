@@ -1,6 +1,7 @@
 // The conversation with the player: a line comes in, and a reply goes out.
-import ./command
+import ./command { BadCount, Count }
 import ./game { Game }
+import ./notation { NotationError }
 import ./picture
 import ./position { Move }
 import ./puzzles { Number }
@@ -13,9 +14,17 @@ pub fn Session.new(first_lake: Number) -> Session { Session { game: Game.new(fir
 pub fn Session.opening(self) -> Text { "{words.welcome}\n\n{words.help}\n\n{@overview()}" }
 
 pub fn Session.reply(edit self, line: Str) -> Text {
-  asked = command.parse(line) catch e { return words.not_understood(e) }
+  asked = command.parse(line) catch e {
+    return match e {
+      NotationError(error) => words.not_understood(error)
+      BadCount(_) => words.bad_count
+    }
+  }
+
   match asked {
     :moves(moves) => @play(moves)
+    :undo(count) => @undo(count)
+    :restart => @begin(@game.number)
     :look => @overview()
     :help => words.help
     :quit => {
@@ -41,6 +50,17 @@ fn Session.play(edit self, moves: [Move]) -> Text {
   skipped = moves.size - story.size
   if skipped > 0 { story.push(words.moves_skipped(skipped)) }
   @with_lake(story.join("\n"))
+}
+
+fn Session.undo(edit self, count: Count) -> Text {
+  if count > @game.past.size { return words.too_few_moves(@game.past.size) }
+  @game.undo(count)
+  @with_lake(words.moves_undone(count))
+}
+
+fn Session.begin(edit self, lake: Number) -> Text {
+  @game = Game.new(lake)
+  @overview()
 }
 
 fn Session.overview(self) -> Text { @with_lake(words.heading(@game)) }

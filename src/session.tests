@@ -49,3 +49,20 @@ test "running out of breath isn't a win" {
   reply = last_reply(3, ["bs s be bw n bw w bs"])
   expect reply.contains("out of breath") and not reply.contains("glazed")
 }
+
+test "undo takes back moves one by one, breaths and all" {
+  expect last_reply(1, ["be e bs", "undo", "look"]) == last_reply(1, ["be e", "look"])
+  expect last_reply(1, ["be e bs", "undo 3", "look"]) == last_reply(1, ["look"])
+  expect last_reply(1, ["be e bs", "undo 2"]).starts_with("Took back 2 moves.")
+}
+
+test "undo doesn't count refused moves, or go back past the start" {
+  expect last_reply(1, ["n", "undo"]) == "There's no move to take back."
+  expect last_reply(1, ["be e e", "undo 3"]) == "You've only made 2 moves on this lake."
+  expect last_reply(1, ["be e", "undo 3", "look"]) == last_reply(1, ["be e", "look"])
+}
+
+test "restart begins the same lake afresh" {
+  expect last_reply(2, ["be e", "restart"]) == last_reply(2, ["look"])
+  expect last_reply(2, ["be e", "restart", "undo"]) == "There's no move to take back."
+}

@@ -20,6 +20,8 @@ pub const help = """
 
     bn be bs bw   breathe north (up), east, south or west
     n e s w       slide that way; several moves fit on a line, as in: be e bs
+    undo [N]      take back the last move, or the last N
+    restart       begin this lake again
     look, help, quit
   """
 
@@ -35,7 +37,7 @@ pub fn status(game: Game) -> Text {
   if position.is_won() {
     "{counts}\n{game.puzzle().name} is glazed from bank to bank!"
   } else if position.breaths == 0 {
-    "{counts}\nThe dragon is out of breath, and the lake isn't finished."
+    "{counts}\nThe dragon is out of breath, and the lake isn't finished. Type undo or restart."
   } else {
     counts
   }
@@ -70,14 +72,23 @@ pub fn move_refused(move: Move, refusal: Refusal) -> Text {
   "The dragon can't {attempt}: {reason}."
 }
 
-pub fn moves_skipped(count: Int) -> Text {
-  "Skipped the {count.with_noun("move", "moves")} after that."
+pub fn moves_skipped(count: Int) -> Text { "Skipped the {moves(count)} after that." }
+
+pub fn moves_undone(count: Int) -> Text { "Took back {moves(count)}." }
+
+pub fn too_few_moves(made: Int) -> Text {
+  if made == 0 { return "There's no move to take back." }
+  "You've only made {moves(made)} on this lake."
 }
+
+pub const bad_count = "How many moves? Type undo, or undo and a number, as in: undo 3"
 
 pub table not_understood(error: NotationError) -> Str {
   :unknown_word => "The dragon tilts its head. Type help to see the words that it knows."
   :no_direction => "Which way? Add north, east, south or west."
 }
+
+fn moves(count: Int) -> Text { count.with_noun("move", "moves") }
 
 fn squares(count: Int) -> Text { count.with_noun("square", "squares") }
 
