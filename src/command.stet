@@ -1,10 +1,22 @@
 // What a line of input asks for.
 import ./notation
 import ./position { Move }
+import ./puzzles { Number }
 
 pub type Count = Int where it >= 1
-pub type Command = moves(List<Move>) | undo(Count) | restart | look | help | quit
-pub type BadCount {}
+
+pub type Command =
+  | moves(List<Move>)
+  | undo(Count)
+  | restart
+  | next_lake
+  | go_to_lake(Number)
+  | list_lakes
+  | look
+  | help
+  | quit
+
+pub type BadNumber = undo_count | lake
 
 // A line is read whole, so a typing mistake anywhere in it plays none of its moves.
 pub fn parse(line: Str) -> Command {
@@ -12,8 +24,11 @@ pub fn parse(line: Str) -> Command {
   match text.words().list() {
     [] | ["look"] => :look
     ["undo" | "u"] => :undo(1)
-    ["undo" | "u", count] => :undo(parse_count(count) else fail BadCount {})
+    ["undo" | "u", count] => :undo(parse_count(count) else fail BadNumber.undo_count)
     ["restart" | "r"] => :restart
+    ["next"] => :next_lake
+    ["lakes" | "lake"] => :list_lakes
+    ["lake", number] => :go_to_lake(parse_lake(number) else fail BadNumber.lake)
     ["help" | "?"] => :help
     ["quit" | "q" | "exit"] => :quit
     else => :moves(notation.parse_moves(text))
@@ -22,9 +37,13 @@ pub fn parse(line: Str) -> Command {
 
 fn parse_count(word: Str) -> Count? { Count.of(try word.to_int()) }
 
+fn parse_lake(word: Str) -> Number? { Number.of(try word.to_int()) }
+
 expect parse("  ") == :look
 expect parse(" QUIT ") == :quit
 expect parse("Breathe East e") == :moves([:breathe(:east), :slide(:east)])
 expect parse("be quit") fails :unknown_word
 expect parse("u") == :undo(1) and parse("undo 12") == :undo(12)
-expect parse("undo {each("0", "-1", "all", "99999999999999999999")}") fails BadCount {}
+expect parse("undo {each("0", "-1", "all", "99999999999999999999")}") fails :undo_count
+expect parse("lake 12") == :go_to_lake(12)
+expect parse("lake {each("0", "13", "pond")}") fails :lake

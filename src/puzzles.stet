@@ -162,7 +162,7 @@ pub const all: List<Puzzle> = [
   ),
   puzzle(
     name: "Dawn Mere",
-    intro: "There's pink in the east. One lake to go.",
+    intro: "There's pink in the east, and this is the hardest lake in the valley.",
     breaths: 12,
     solution: "be e bn n bn be n bw w bs s be bw e bs s w bw w bn n be",
     picture: """

@@ -1,5 +1,5 @@
 // The conversation with the player: a line comes in, and a reply goes out.
-import ./command { BadCount, Count }
+import ./command { BadNumber, Count }
 import ./game { Game }
 import ./notation { NotationError }
 import ./picture
@@ -7,7 +7,11 @@ import ./position { Move }
 import ./puzzles { Number }
 import ./words
 
-pub type Session { game: Game, pub readonly has_quit: Bool = false }
+pub type Session {
+  game: Game,
+  glazed: Set<Number> = Set(),  // The lakes that have been won since the program started.
+  pub readonly has_quit: Bool = false,
+}
 
 pub fn Session.new(first_lake: Number) -> Session { Session { game: Game.new(first_lake) } }
 
@@ -17,7 +21,7 @@ pub fn Session.reply(edit self, line: Str) -> Text {
   asked = command.parse(line) catch e {
     return match e {
       NotationError(error) => words.not_understood(error)
-      BadCount(_) => words.bad_count
+      BadNumber(kind) => words.bad_number(kind)
     }
   }
 
@@ -25,6 +29,9 @@ pub fn Session.reply(edit self, line: Str) -> Text {
     :moves(moves) => @play(moves)
     :undo(count) => @undo(count)
     :restart => @begin(@game.number)
+    :next_lake => @begin_next()
+    :go_to_lake(number) => @begin(number)
+    :list_lakes => words.lake_list(@game.number, @glazed)
     :look => @overview()
     :help => words.help
     :quit => {
@@ -47,6 +54,8 @@ fn Session.play(edit self, moves: [Move]) -> Text {
     story.push(words.move_made(move, before, @game.position))
   }
 
+  if @game.position.is_won() { @glazed.add(@game.number) }
+
   skipped = moves.size - story.size
   if skipped > 0 { story.push(words.moves_skipped(skipped)) }
   @with_lake(story.join("\n"))
@@ -63,9 +72,26 @@ fn Session.begin(edit self, lake: Number) -> Text {
   @overview()
 }
 
+// Goes on to the next lake that isn't glazed, coming round to any that were passed over.
+fn Session.begin_next(edit self) -> Text {
+  for step in 1..puzzles.all.size {
+    lake = (@game.number - 1 + step) % puzzles.all.size + 1
+    if not @glazed.has(lake) { return @begin(lake) }
+  }
+
+  if @is_all_glazed() { words.morning } else { words.last_lake }
+}
+
+fn Session.is_all_glazed(self) -> Bool { @glazed.size == puzzles.all.size }
+
 fn Session.overview(self) -> Text { @with_lake(words.heading(@game)) }
 
 fn Session.with_lake(self, message: Str) -> Text {
   drawing = picture.draw(@game.position.lake, @game.position.dragon)
-  "{message}\n\n{drawing}\n\n{words.status(@game)}"
+  var reply = "{message}\n\n{drawing}\n\n{words.status(@game)}"
+  if @game.position.is_won() {
+    reply.add(if @is_all_glazed() { "\n\n{words.morning}" } else { " {words.go_on}" })
+  }
+
+  reply
 }

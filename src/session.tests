@@ -1,3 +1,5 @@
+import ./notation
+
 // Returns the reply to the last of these lines.
 fn last_reply(lake: Number, lines: [Str]) -> Text {
   var session = Session.new(lake), reply = ""
@@ -65,4 +67,31 @@ test "undo doesn't count refused moves, or go back past the start" {
 test "restart begins the same lake afresh" {
   expect last_reply(2, ["be e", "restart"]) == last_reply(2, ["look"])
   expect last_reply(2, ["be e", "restart", "undo"]) == "There's no move to take back."
+}
+
+fn solution_of(lake: Number) -> Text { notation.write_moves(puzzles.numbered(lake).solution) }
+
+test "the list marks the lakes that were won, and the one in play" {
+  expect last_reply(1, ["be e bs s bw", "restart", "lake 2", "be", "lakes"]).starts_with("""
+       1  Horseshoe Creek   3 breaths  glazed
+    >  2  The Crossing      4 breaths
+       3  Two Stones        5 breaths
+    """)
+}
+
+test "next passes over glazed lakes, and comes round to the first" {
+  expect last_reply(1, ["next"]).starts_with("Lake 2 of 12")
+  expect last_reply(1, ["be e bs s bw", "lake 12", "next"]).starts_with("Lake 2 of 12")
+}
+
+test "morning comes only when every lake is glazed" {
+  var session = Session.new(1)
+  for lake in 1..puzzles.all.size {
+    expect session.reply(solution_of(lake)).ends_with(words.go_on)
+    _ = session.reply("next")
+  }
+
+  expect session.reply("next") == words.last_lake
+  expect session.reply(solution_of(puzzles.all.size)).ends_with(words.morning)
+  expect session.reply("next") == words.morning
 }

@@ -1,9 +1,10 @@
 // What the game says.
+import ./command { BadNumber }
 import ./game { Game }
 import ./lake { Square }
 import ./notation { NotationError }
 import ./position { Move, Position, Refusal }
-import ./puzzles
+import ./puzzles { Number }
 
 pub const welcome = """
   THE DRAGON GLAZES THE LAKE
@@ -22,10 +23,36 @@ pub const help = """
     n e s w       slide that way; several moves fit on a line, as in: be e bs
     undo [N]      take back the last move, or the last N
     restart       begin this lake again
+    next          go on to the next lake that isn't glazed
+    lakes         list the lakes; lake N goes to one
     look, help, quit
   """
 
 pub const goodbye = "The dragon tucks its nose under its tail. Good night."
+
+pub const go_on = "Type next for another lake."
+
+pub const last_lake = "This is the only lake that's left to glaze."
+
+pub const morning = """
+  The sun comes up, and every lake in the valley shines like glass. The otters
+  are already sliding. The dragon, very proud and a little bruised, falls asleep.
+  """
+
+pub fn lake_list(current: Number, glazed: Set<Number>) -> Text {
+  var lines = List<Text>()
+  for index, puzzle in puzzles.all {
+    number = index + 1
+    pointer = if number == current { ">" } else { " " }
+    breaths = "{puzzle.start.breaths}".pad_start(2)
+    mark = if glazed.has(number) { "  glazed" } else { "" }
+    lines.push(
+      "{pointer} {"{number}".pad_start(2)}  {puzzle.name.pad_end(16)} {breaths} breaths{mark}"
+    )
+  }
+
+  lines.join("\n")
+}
 
 pub fn heading(game: Game) -> Text {
   "Lake {game.number} of {puzzles.all.size}: {game.puzzle().name}\n{game.puzzle().intro}"
@@ -81,7 +108,12 @@ pub fn too_few_moves(made: Int) -> Text {
   "You've only made {moves(made)} on this lake."
 }
 
-pub const bad_count = "How many moves? Type undo, or undo and a number, as in: undo 3"
+pub fn bad_number(kind: BadNumber) -> Text {
+  match kind {
+    :undo_count => "How many moves? Type undo, or undo and a number, as in: undo 3"
+    :lake => "The lakes are numbered from 1 to {puzzles.all.size}."
+  }
+}
 
 pub table not_understood(error: NotationError) -> Str {
   :unknown_word => "The dragon tilts its head. Type help to see the words that it knows."
