@@ -1,0 +1,63 @@
+import ./lake { Square }
+import ./picture
+import ./puzzles
+
+fn can_solve(position: Position) -> Bool {
+  var solver = Solver.new()
+  solver.solve(position) is not none
+}
+
+// Visits every position that any moves lead to, and takes no shortcuts.
+fn can_be_won(start: Position) -> Bool {
+  var seen = Set<Position>(), waiting: List<Position> = [start]
+  while waiting.pop() is some(position) {
+    if position.is_won() { return true }
+    if seen.has(position) { continue }
+    for direction in Direction.all {
+      for move in [Move.slide(direction), Move.breathe(direction)] {
+        waiting.push(position.after(move) catch _ { continue })
+      }
+    }
+
+    seen.add(position)
+  }
+
+  false
+}
+
+test "each lake needs every one of its breaths" {
+  start = puzzles.all[each(0..puzzles.all.size)].start
+  drawing = picture.draw(start.lake, start.dragon)
+  expect can_solve(start)
+  expect not can_solve(Position.from_picture(drawing, start.breaths - 1))
+}
+
+test "no number of breaths reaches a corner once its brake is frozen" {
+  expect can_solve(Position.from_picture("D . . . ~ ~\n# # # ~ # #", 2))
+  expect not can_solve(Position.from_picture("D . . . . .\n# # # ~ # #", 99))
+}
+
+// One solver answers for the whole walk, so that what it remembers is tested too.
+test "agrees with a plain search along any walk on the smaller lakes" (
+  lake: u8,
+  moves: List<Move>,
+) {
+  var solver = Solver.new(), position = copy puzzles.all[lake % 6].start
+  for move in moves {
+    position = position.after(move) catch _ { continue }
+    expect (solver.solve(position) is not none) == can_be_won(position)
+  }
+}
+
+test "agrees with a plain search on made-up lakes" (
+  obstacles: List<(u8, Square)>,
+  start: u8,
+  breaths: u8,
+) {
+  var symbols: List<Text> = List.filled(12, "~")
+  for (at, square) in obstacles { symbols[at % 12] = "{square.symbol}" }
+  symbols[start % 12] = "D"
+  text = symbols.chunks(4).map(row => row.join(" ")).join("\n")
+  position = Position.from_picture(text, breaths % 7)
+  expect can_solve(position) == can_be_won(position)
+}
