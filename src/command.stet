@@ -9,6 +9,7 @@ pub type Command =
   | moves(List<Move>)
   | undo(Count)
   | restart
+  | hint
   | next_lake
   | go_to_lake(Number)
   | list_lakes
@@ -26,6 +27,7 @@ pub fn parse(line: Str) -> Command {
     ["undo" | "u"] => :undo(1)
     ["undo" | "u", count] => :undo(parse_count(count) else fail BadNumber.undo_count)
     ["restart" | "r"] => :restart
+    ["hint" | "h"] => :hint
     ["next"] => :next_lake
     ["lakes" | "lake"] => :list_lakes
     ["lake", number] => :go_to_lake(parse_lake(number) else fail BadNumber.lake)

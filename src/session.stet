@@ -1,6 +1,7 @@
 // The conversation with the player: a line comes in, and a reply goes out.
 import ./command { BadNumber, Count }
 import ./game { Game }
+import ./hint
 import ./notation { NotationError }
 import ./picture
 import ./position { Move }
@@ -29,6 +30,7 @@ pub fn Session.reply(edit self, line: Str) -> Text {
     :moves(moves) => @play(moves)
     :undo(count) => @undo(count)
     :restart => @begin(@game.number)
+    :hint => words.advice(hint.for_game(@game))
     :next_lake => @begin_next()
     :go_to_lake(number) => @begin(number)
     :list_lakes => words.lake_list(@game.number, @glazed)

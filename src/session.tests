@@ -95,3 +95,9 @@ test "morning comes only when every lake is glazed" {
   expect session.reply(solution_of(puzzles.all.size)).ends_with(words.morning)
   expect session.reply("next") == words.morning
 }
+
+test "a hint can be typed as it's printed, and asking for one is free" {
+  expect last_reply(2, ["be", "hint"]).ends_with("Try: e bn")
+  expect last_reply(2, ["be e be e w", "hint"]).ends_with("Try: undo 2")
+  expect last_reply(2, ["be", "hint", "look"]) == last_reply(2, ["be", "look"])
+}

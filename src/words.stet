@@ -1,6 +1,7 @@
 // What the game says.
 import ./command { BadNumber }
 import ./game { Game }
+import ./hint { Hint }
 import ./lake { Square }
 import ./notation { NotationError }
 import ./position { Move, Position, Refusal }
@@ -23,6 +24,7 @@ pub const help = """
     n e s w       slide that way; several moves fit on a line, as in: be e bs
     undo [N]      take back the last move, or the last N
     restart       begin this lake again
+    hint          ask an otter for the next breath, or where you went wrong
     next          go on to the next lake that isn't glazed
     lakes         list the lakes; lake N goes to one
     look, help, quit
@@ -64,7 +66,7 @@ pub fn status(game: Game) -> Text {
   if position.is_won() {
     "{counts}\n{game.puzzle().name} is glazed from bank to bank!"
   } else if position.breaths == 0 {
-    "{counts}\nThe dragon is out of breath, and the lake isn't finished. Type undo or restart."
+    "{counts}\nThe dragon is out of breath, with water still open. Type undo, restart or hint."
   } else {
     counts
   }
@@ -106,6 +108,15 @@ pub fn moves_undone(count: Int) -> Text { "Took back {moves(count)}." }
 pub fn too_few_moves(made: Int) -> Text {
   if made == 0 { return "There's no move to take back." }
   "You've only made {moves(made)} on this lake."
+}
+
+pub fn advice(hint: Hint) -> Text {
+  match hint {
+    :already_won => "There's nothing left to freeze here."
+    :play(advised) =>
+      "An otter whispers that it can still be done. Try: {notation.write_moves(advised)}"
+    :undo(count) => "An otter shakes its head: it can't be done from here. Try: undo {count}"
+  }
 }
 
 pub fn bad_number(kind: BadNumber) -> Text {

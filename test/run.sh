@@ -13,3 +13,7 @@ expect_text 'Good night'
 # Lines have no limit on their length.
 { printf 'be'; yes ' e w' | head -n 50000 | tr -d '\n'; echo ' e bs s bw'; } | "$PROGRAM" > out
 expect_text 'Horseshoe Creek is glazed'
+
+# A hint has to look back over all of these moves to find the mistake.
+{ echo 'be e be'; yes 'w e' | head -n 20000; echo hint; } | "$PROGRAM" 2 > out
+expect_text 'Try: undo 40000'

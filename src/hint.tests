@@ -1,0 +1,38 @@
+import ./notation
+import ./puzzles { Number }
+
+fn game_after(lake: Number, moves: Str) -> Game {
+  var game = Game.new(lake)
+  for move in notation.parse_moves(moves) { game.play(move) }
+  game
+}
+
+expect for_game(game_after(1, "be")) == :play([:slide(:east), :breathe(:south)])
+expect for_game(game_after(1, "be e bs s bw")) == :already_won
+
+test "a hint goes back to just before the dragon left a stop whose brake was gone" {
+  expect for_game(game_after(2, "be e be")) == :play([:breathe(:north)])
+  expect for_game(game_after(2, "be e be e")) == :undo(1)
+  expect for_game(game_after(2, "be e be bn e w")) == :undo(2)
+}
+
+test "after any play, hints finish the lake with one undo at most" (
+  lake: Number,
+  moves: List<Move>,
+) {
+  set_time_limit(120s)
+
+  var game = Game.new(lake)
+  for move in moves {
+    game.play(move) catch _ {}
+  }
+
+  if for_game(game) is :undo(count) { game.undo(count) }
+
+  while not game.position.is_won() {
+    breaths = game.position.breaths
+    :play(advised) = for_game(game) else panic("a hint led to a dead end")
+    for move in advised { game.play(move) }
+    expect game.position.breaths == breaths - 1
+  }
+}
