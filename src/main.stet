@@ -1,6 +1,7 @@
 // The Dragon Glazes the Lake: reads the player's lines, and prints the replies.
 import cli
 import io
+import terminal
 import ./puzzles
 import ./session { Session }
 
@@ -12,7 +13,7 @@ data Options {
 Options is cli.Cli { lake as "LAKE" }
 
 fn play(first_lake: puzzles.Number) {
-  var session = Session.new(first_lake), input = io.stdin()
+  var session = Session.new(first_lake, terminal.palette(:output)), input = io.stdin()
   Console.print("{session.opening()}\n")
   while not session.has_quit and input.read_line() is some(line) {
     Console.print("{session.reply(line.utf8_lossy())}\n")

@@ -46,3 +46,12 @@ test "a lake that doesn't exist is a usage error" with scenarios {
     expect run_command("--help").stdout.contains("from 1 to {puzzles.all.size}")
   })
 }
+
+test "the lake has colors on a terminal, and none in a pipe" with scenarios {
+  with_game(() => {
+    game = start_command("", has_terminal: true)
+    expect becomes_true(1s, () => game.stdout().contains("Breaths left"))
+    expect game.stdout().bytes.has(0x1b)
+    expect not run_command("").stdout.bytes.has(0x1b)
+  })
+}

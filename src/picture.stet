@@ -1,7 +1,18 @@
 // Lakes as text, with a line for each row and a space between squares.
+import colors { ColorSupport }
+import extra/tui { Run, Style }
 import ./lake { Lake, Spot, Square }
 
 const dragon_symbol = 'D'
+const dragon_style = Style { color: :red, background: :white, bold: true }
+
+table style_of(square: Square) -> Style {
+  :bank       => Style { dim: true }
+  :rock       => Style { color: :white, background: :black, bold: true }
+  :otter_hole => Style { color: :yellow, background: :blue, bold: true }
+  :water      => Style { color: :cyan, background: :blue }
+  :ice        => Style { color: :blue, background: :white }
+}
 
 pub type PictureError = unknown_symbol | not_one_dragon
 
@@ -32,17 +43,24 @@ fn parse_square(symbol: Str) -> Square {
 }
 
 // Draws the lake inside a border of bank.
-pub fn draw(lake: Lake, dragon: Spot) -> Text {
+pub fn draw(lake: Lake, dragon: Spot, palette: ColorSupport = :plain) -> Text {
   width = lake.rows.map(row => row.size).max() else 0
   var lines = List<Text>()
   for row in -1..=lake.rows.size {
-    var line = " "
+    var runs: List<Run> = [Run { text: " " }]
     for column in -1..=width {
       spot = Spot { row, column }
-      line.add(" {if spot == dragon { dragon_symbol } else { lake.at(spot).symbol }}")
+      square = lake.at(spot)
+      runs.push(
+        if spot == dragon {
+          Run { text: " {dragon_symbol}", style: dragon_style }
+        } else {
+          Run { text: " {square.symbol}", style: style_of(square) }
+        }
+      )
     }
 
-    lines.push(line)
+    lines.push(tui.format_runs(runs, palette))
   }
 
   lines.join("\n")

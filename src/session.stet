@@ -1,4 +1,5 @@
 // The conversation with the player: a line comes in, and a reply goes out.
+import colors { ColorSupport }
 import ./command { BadNumber, Count }
 import ./game { Game }
 import ./hint
@@ -10,11 +11,14 @@ import ./words
 
 pub type Session {
   game: Game,
+  palette: ColorSupport,
   glazed: Set<Number> = Set(),  // The lakes that have been won since the program started.
   pub readonly has_quit: Bool = false,
 }
 
-pub fn Session.new(first_lake: Number) -> Session { Session { game: Game.new(first_lake) } }
+pub fn Session.new(first_lake: Number, palette: ColorSupport = :plain) -> Session {
+  Session { game: Game.new(first_lake), palette }
+}
 
 pub fn Session.opening(self) -> Text { "{words.welcome}\n\n{words.help}\n\n{@overview()}" }
 
@@ -89,7 +93,7 @@ fn Session.is_all_glazed(self) -> Bool { @glazed.size == puzzles.all.size }
 fn Session.overview(self) -> Text { @with_lake(words.heading(@game)) }
 
 fn Session.with_lake(self, message: Str) -> Text {
-  drawing = picture.draw(@game.position.lake, @game.position.dragon)
+  drawing = picture.draw(@game.position.lake, @game.position.dragon, @palette)
   var reply = "{message}\n\n{drawing}\n\n{words.status(@game)}"
   if @game.position.is_won() {
     reply.add(if @is_all_glazed() { "\n\n{words.morning}" } else { " {words.go_on}" })
