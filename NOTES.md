@@ -7,7 +7,7 @@
   open water does. So no lake is lost by icing an otter in.
 - **Can the dragon walk on the bank?** Here it can't, or every corner would be in reach. It starts
   on one square of ice, and a slide stops on the last ice before the bank.
-- **How long is "a short line"?** Three squares, counting any that are already ice.
+- **How long is "a short line"?** Three squares, counting any ice and otter holes on the way.
 
 ## Rules that must always hold
 1. Ice never thaws. Banks, rocks and otter holes never change.
@@ -18,3 +18,18 @@
 5. Each lake can be finished with the breaths given.
 6. A move that's refused costs me nothing, and taking a move back puts everything as it was.
 7. A hint never leads me astray, and never tells me to give up on a lake that I could finish.
+
+## Other rules
+- A line with a word that the game doesn't know plays none of its moves. Otherwise its moves are
+  played until one is refused, and the rest are skipped.
+- Case doesn't matter. Up, right, down and left are also directions, and `u`, `r`, `h`, `q` and `?`
+  are short for undo, restart, hint, quit and help. An empty line is `look`.
+- Undo and hints are free and unlimited. Asking to undo more moves than were made undoes none.
+  Restarting or changing lakes forgets the moves, and can't be undone.
+- The game says when the breaths have run out, but only a hint reveals an earlier dead end.
+- Every lake is open from the start. One that's been won stays marked as glazed until the program
+  ends, even after an undo. Nothing is saved.
+- `next` goes to the next lake that isn't glazed, and from the last lake comes round to the first.
+- The lake is in color on a terminal, unless NO_COLOR is set.
+- The exit code is 0 after `quit` or the end of input, won or not, 1 if input can't be read, and 2
+  for a wrong argument.
