@@ -101,3 +101,23 @@ test "a hint can be typed as it's printed, and asking for one is free" {
   expect last_reply(2, ["be e be e w", "hint"]).ends_with("Try: undo 2")
   expect last_reply(2, ["be", "hint", "look"]) == last_reply(2, ["be", "look"])
 }
+
+type Typed = move(Move) | undo(u8) | restart | hint | next | lake(u8) | lakes | help
+
+fn Typed.line(self) -> Text {
+  match self {
+    :move(move) => notation.write_moves([move])
+    :undo(count) => "undo {count % 4}"
+    :lake(number) => "lake {number % 14}"
+    else => "{self}"
+  }
+}
+
+test "any run of commands is understood, and every reply fits 80 columns" (lines: List<Typed>) {
+  var session = Session.new(1)
+  for typed in lines {
+    reply = session.reply(typed.line())
+    expect reply != words.not_understood(:unknown_word)
+    expect reply.lines().all(line => line.size <= 80)
+  }
+}
