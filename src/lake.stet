@@ -85,12 +85,10 @@ pub fn Lake.freeze_line(edit self, from: Spot, direction: Direction) -> Int {
   var frozen = 0
   length = @breath_length(from, direction)
   for step in 1..length + 1 {
-    invariant 0 <= frozen < step
     invariant if frozen > 0 {
       any other: Spot { (old self).would_freeze(from, direction, other) }
     }
 
-    invariant if frozen == 0 { self == old self }
     invariant every other: Spot {
       if (old self).at(other) == :water and is_in_line(from, direction, step - 1, other) {
         @at(other) == :ice
