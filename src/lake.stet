@@ -79,12 +79,14 @@ pub fn Lake.freeze_line(edit self, from: Spot, direction: Direction) -> Int {
   }
 
   claim 0 <= result <= 3
+  claim @water_count() == (old self).water_count() - result
   claim if result == 0 { self == old self }
   claim (result == 0) == every spot: Spot { not (old self).would_freeze(from, direction, spot) }
 
   var frozen = 0
   length = @breath_length(from, direction)
   for step in 1..length + 1 {
+    invariant @water_count() == (old self).water_count() - frozen
     invariant if frozen > 0 {
       any other: Spot { (old self).would_freeze(from, direction, other) }
     }
@@ -107,8 +109,23 @@ pub fn Lake.freeze_line(edit self, from: Spot, direction: Direction) -> Int {
   frozen
 }
 
+// The number of spots at which there's water, looking at each spot once.
+pub spec fn Lake.water_count(self) -> Int {
+  claim result == @rows.sum(row => row.count(square => square == :water))
+
+  range_list(0, @rows.size).sum(row => @water_in_row(row))
+}
+
+spec fn Lake.water_in_row(self, row: Int) -> Int {
+  claim if 0 <= row < @rows.size { result == @rows[row].count(square => square == :water) }
+
+  squares = @rows.get(row) else return 0
+  range_list(0, squares.size).count(column => @at(Spot { row, column }) == :water)
+}
+
 // Counts the squares that are still to be frozen, which otter holes never are.
 pub fn Lake.water_left(self) -> Int {
+  claim result == @water_count()
   claim (result == 0) == every spot: Spot { @at(spot) != :water }
 
   prove every row, squares in @rows {

@@ -55,6 +55,11 @@ pub fn Position.after(self, move: Move) -> Position {
     }
   }
 
+  // The count of water falls by one to three, which is why the solver may give up by that count.
+  claim if move is :breathe(_) and succeeds {
+    1 <= @lake.water_count() - result.lake.water_count() <= 3
+  }
+
   match move {
     :slide(direction) => {
       length = @lake.slide_length(@dragon, direction)

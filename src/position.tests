@@ -87,6 +87,7 @@ test "play agrees with a plain model" (
 
     expect is_allowed and model_of(position) == model
     expect position.is_won() == not model.symbols.has('~')
+    expect position.lake.water_left() == model.symbols.count(symbol => symbol == '~')
   }
 }
 
