@@ -21,6 +21,10 @@ pub fn Position.is_won(self) -> Bool {
 }
 
 pub fn Position.after(self, move: Move) -> Position {
+  // Every move is either made or refused.
+  claim never panics
+  claim terminates
+
   // Ice never thaws. All that can happen to a square is that water freezes.
   claim if succeeds {
     every spot: Spot {
@@ -75,10 +79,24 @@ pub fn Position.after(self, move: Move) -> Position {
   }
 }
 
-// Whether these moves are all allowed, and leave the lake won.
+// Whether these moves are all allowed, and leave no water.
+pub spec fn Position.wins_with(self, moves: [Move]) -> Bool {
+  move = moves.first() else return @lake.water_count() == 0
+  @after(move) returns next and next.wins_with(moves[1..])
+}
+
+// Whether no moves at all, however many, win from here.
+pub spec fn Position.is_lost(self) -> Bool {
+  every moves: List<Move> { not @wins_with(moves) }
+}
+
 pub fn Position.is_won_by(self, moves: [Move]) -> Bool {
+  claim result == @wins_with(moves)
+
   var position = copy self
-  for move in moves {
+  for at, move in moves {
+    invariant position.wins_with(moves[at..]) == @wins_with(moves)
+
     position = position.after(move) catch _ { return false }
   }
 
