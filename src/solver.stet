@@ -2,14 +2,18 @@
 import ./lake { Direction, breath_reach }
 import ./position { Move, Position }
 
+part proofs/solver
+
 // It remembers the positions that can't be won, so that searches can share their work.
 pub type Solver { hopeless: Set<Position> = Set() }
+  claim every position in @hopeless { position.is_lost() }
 
 pub fn Solver.new() -> Solver { Solver {} }
 
 // Returns moves that win from here, or none if there are none.
 pub fn Solver.solve(edit self, position: Position) -> List<Move>? {
   claim if result is some(moves) { position.is_won_by(moves) }
+  claim (result is none) == position.is_lost()
 
   moves = try @search(position)
   if not position.is_won_by(moves) { panic("the solver's moves don't win") }
@@ -21,16 +25,39 @@ type Stop { position: Position, slides: List<Move> }
 
 // Tries every breath from every stop. Each level spends a breath, which limits the depth.
 fn Solver.search(edit self, position: Position) -> List<Move>? {
+  claim if result is none { position.is_lost() }
+
+  prove every moves: List<Move> {
+    if position.wins_with(moves) { position.lake.water_count() <= 3 * position.breaths }
+  } by {
+    needs_enough_breaths(position, moves)
+  }
+
   if position.is_won() { return some([]) }
   if position.lake.water_left() > position.breaths * breath_reach { return none }
   if @hopeless.has(position) { return none }
 
   stops = stops_from(position)
-  for stop in stops {
-    for direction in Direction.all {
+  for at, stop in stops {
+    invariant every earlier in stops[..at] {
+      every direction: Direction { breath_loses(earlier.position, direction) }
+    }
+
+    for tried, direction in Direction.all {
+      invariant every other: Direction {
+        if Int(other) < tried { breath_loses(stop.position, other) }
+      }
+
       breath = Move.breathe(direction)
       next = stop.position.after(breath) catch _ { continue }
       if @search(next) is some(rest) { return stop.slides + [breath] + rest }
+    }
+  }
+
+  prove is_trap(stops)
+  prove every stop in stops { stop.position.is_lost() } by {
+    prove every moves: List<Move> { not stop.position.wins_with(moves) } by {
+      no_way_out(stops, stop.position, moves)
     }
   }
 
@@ -40,9 +67,37 @@ fn Solver.search(edit self, position: Position) -> List<Move>? {
 
 // Lists every stop that slides alone can reach, the nearest first.
 fn stops_from(start: Position) -> List<Stop> {
+  claim has_stop(result, start)
+  claim every stop in result { stop.position.lake == start.lake }
+  claim every stop in result {
+    every direction: Direction { slide_is_listed(stop.position, direction, result) }
+  }
+
   var stops: List<Stop> = [Stop { position: start, slides: [] }], at = 0
   while at < stops.size {
-    for direction in Direction.all {
+    invariant 0 <= at <= stops.size and has_stop(stops, start)
+    invariant every stop in stops {
+      stop.position.lake == start.lake and stop.position.breaths == start.breaths
+    }
+
+    invariant every done in 0..at {
+      every direction: Direction { slide_is_listed(stops[done].position, direction, stops) }
+    }
+
+    for tried, direction in Direction.all {
+      invariant at < stops.size and has_stop(stops, start)
+      invariant every stop in stops {
+        stop.position.lake == start.lake and stop.position.breaths == start.breaths
+      }
+
+      invariant every done in 0..at {
+        every other: Direction { slide_is_listed(stops[done].position, other, stops) }
+      }
+
+      invariant every other: Direction {
+        if Int(other) < tried { slide_is_listed(stops[at].position, other, stops) }
+      }
+
       slide = Move.slide(direction)
       position = stops[at].position.after(slide) catch _ { continue }
       if not stops.any(stop => stop.position.dragon == position.dragon) {

@@ -1,0 +1,43 @@
+// Why the solver misses no way to win.
+part of solver
+
+// No way to win freezes more than three squares for each breath.
+proof fn needs_enough_breaths(position: Position, moves: [Move]) {
+  decreases moves.size
+  claim if position.wins_with(moves) { position.lake.water_count() <= 3 * position.breaths }
+
+  if moves.first() is some(move) and position.after(move) returns next {
+    needs_enough_breaths(next, moves[1..])
+  }
+}
+
+spec fn has_stop(stops: [Stop], position: Position) -> Bool {
+  any stop in stops { stop.position == position }
+}
+
+spec fn slide_is_listed(from: Position, direction: Direction, stops: [Stop]) -> Bool {
+  if from.after(:slide(direction)) returns next { has_stop(stops, next) }
+}
+
+spec fn breath_loses(from: Position, direction: Direction) -> Bool {
+  if from.after(:breathe(direction)) returns next { next.is_lost() }
+}
+
+// None of these stops is won, slides only lead from one to another, and every breath loses.
+spec fn is_trap(stops: [Stop]) -> Bool {
+  every stop in stops {
+    stop.position.lake.water_count() != 0 and every direction: Direction {
+      slide_is_listed(stop.position, direction, stops) and breath_loses(stop.position, direction)
+    }
+  }
+}
+
+proof fn no_way_out(stops: [Stop], position: Position, moves: List<Move>) {
+  require is_trap(stops), has_stop(stops, position)
+  decreases moves.size
+  claim not position.wins_with(moves)
+
+  if moves.first() is some(:slide(direction)) and position.after(:slide(direction)) returns next {
+    no_way_out(stops, next, moves[1..])
+  }
+}
