@@ -7,8 +7,22 @@ pub type Game {
   pub readonly position: Position,
   pub readonly past: List<Position> = [],  // The position before each move, oldest first.
 }
+  // A game begins at its lake's own start, and each position is one allowed move from the last.
+  claim (@past.first() else @position) == puzzles.numbered(@number).start
+  claim every at, earlier in @past { is_one_move(earlier, @past.get(at + 1) else @position) }
+
+spec fn is_one_move(from: Position, to: Position) -> Bool {
+  any move: Move { from.after(move) returns next and next == to }
+}
+
+// Whether this is that lake with its own squares, dragon and breaths, and no move to take back.
+pub spec fn Game.is_start_of(self, number: Number) -> Bool {
+  @number == number and @position == puzzles.all[number - 1].start and @past.is_empty()
+}
 
 pub fn Game.new(number: Number) -> Game {
+  claim result.is_start_of(number)
+
   Game { number, position: puzzles.numbered(number).start }
 }
 
