@@ -2,23 +2,50 @@
 import ./game { Game }
 import ./position { Move }
 import ./solver { Solver }
+import ./puzzles
 
 pub type Hint = already_won | play(List<Move>) | undo(Int)
 
 // Gives the moves up to the next breath, or else the fewest moves to take back. A hint that ended
 // on a slide could be reversed by the next one, but hints that each spend a breath reach the end.
 pub fn for_game(game: Game) -> Hint {
+  claim (result is :already_won) == game.position.is_won()
+
+  // It says that it can't be done exactly when no moves can win.
+  claim (result is :undo(_)) == game.position.is_lost()
+
+  // The lake can be won after taking back that many moves, and can't after any fewer.
+  claim if result is :undo(count) {
+    1 <= count <= game.past.size
+      and not game.past[game.past.size - count].is_lost()
+      and every fewer in 1..count { game.past[game.past.size - fewer].is_lost() }
+  }
+
+  // The moves that it gives are the start of a way to win, and only the last of them is a breath.
+  claim if result is :play(moves) {
+    any rest: List<Move> { game.position.wins_with(moves + rest) }
+  }
+
+  claim if result is :play(moves) {
+    moves.find_where(move => move is :breathe(_)) == moves.size - 1
+  }
+
   if game.position.is_won() { return :already_won }
 
   var solver = Solver.new()
   if solver.solve(game.position) is some(moves) {
     breath = moves.find_where(move => move is :breathe(_)) else panic("slides freeze nothing")
+    prove game.position.wins_with(moves[..breath + 1] + moves[breath + 1..])
     return :play(copy moves[..breath + 1])
   }
 
   for index, earlier in reverse game.past {
+    invariant every later in index..game.past.size { game.past[later].is_lost() }
+
     if solver.solve(earlier) is not none { return :undo(game.past.size - index) }
   }
 
+  // This is never reached, since the game began at a start that has a solution.
+  prove false by { puzzles.can_be_finished(game.number) }
   panic("every lake can be finished from its start")
 }

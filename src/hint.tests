@@ -1,4 +1,6 @@
+import ./lake { Direction }
 import ./notation
+import ./plain_search { can_be_won }
 import ./puzzles { Number }
 
 fn game_after(lake: Number, moves: Str) -> Game {
@@ -35,4 +37,33 @@ test "after any play, hints finish the lake with one undo at most" (
     for move in advised { game.play(move) }
     expect game.position.breaths == breaths - 1
   }
+}
+
+// Follows a lake's solution for `count` moves, and then breathes and slides the given way.
+fn game_astray(lake: Number, count: Int, direction: Direction) -> Game {
+  var game = Game.new(lake)
+  for move in puzzles.numbered(lake).solution[..count] { game.play(move) }
+  game.play(:breathe(direction))
+  game.play(:slide(direction)) catch _ {}
+  game
+}
+
+test "after any wrong turn on any lake, a hint goes back as far as a plain search does" {
+  lake: Number = each(1..=puzzles.all.size)
+  var dead_ends = 0
+  for count in 0..puzzles.numbered(lake).solution.size {
+    for direction in Direction.all {
+      game = game_astray(lake, count, direction) catch _ { continue }
+      if for_game(game) is :undo(moves_back) {
+        dead_ends += 1
+        history = game.past + [game.position]
+        expect history.find_last_where(earlier => can_be_won(earlier))
+          == game.past.size - moves_back
+      } else {
+        expect can_be_won(game.position)
+      }
+    }
+  }
+
+  if lake > 6 { expect dead_ends > 0 }
 }

@@ -24,6 +24,14 @@ pub type Number = Int where 1 <= it <= all.size
 
 pub fn numbered(number: Number) -> read Puzzle { all[number - 1] }
 
+pub proof fn can_be_finished(number: Number) {
+  claim not numbered(number).start.is_lost()
+
+  entry = numbered(number)
+  prove entry.start.is_won_by(entry.solution)
+  prove entry.start.wins_with(entry.solution)
+}
+
 pub const all: List<Puzzle> = [
   puzzle(
     name: "Horseshoe Creek",

@@ -1,28 +1,11 @@
 import ./lake { Square }
 import ./picture
+import ./plain_search { can_be_won }
 import ./puzzles
 
 fn can_solve(position: Position) -> Bool {
   var solver = Solver.new()
   solver.solve(position) is not none
-}
-
-// Visits every position that any moves lead to, and takes no shortcuts.
-fn can_be_won(start: Position) -> Bool {
-  var seen = Set<Position>(), waiting: List<Position> = [start]
-  while waiting.pop() is some(position) {
-    if position.is_won() { return true }
-    if seen.has(position) { continue }
-    for direction in Direction.all {
-      for move in [Move.slide(direction), Move.breathe(direction)] {
-        waiting.push(position.after(move) catch _ { continue })
-      }
-    }
-
-    seen.add(position)
-  }
-
-  false
 }
 
 test "each lake needs every one of its breaths" {
