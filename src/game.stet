@@ -15,6 +15,9 @@ spec fn is_one_move(from: Position, to: Position) -> Bool {
   any move: Move { from.after(move) returns next and next == to }
 }
 
+// Every position of the game so far, from its start to the present one.
+pub spec fn Game.history(self) -> [Position] { @past + [@position] }
+
 // Whether this is that lake with its own squares, dragon and breaths, and no move to take back.
 pub spec fn Game.is_start_of(self, number: Number) -> Bool {
   @number == number and @position == puzzles.all[number - 1].start and @past.is_empty()

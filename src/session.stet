@@ -5,7 +5,7 @@ import ./game { Game }
 import ./hint
 import ./notation { NotationError }
 import ./picture
-import ./position { Move }
+import ./position { Move, Position }
 import ./puzzles { Number }
 import ./words
 
@@ -17,12 +17,53 @@ pub type Session {
 }
 
 pub fn Session.new(first_lake: Number, palette: ColorSupport = :plain) -> Session {
+  claim result.game.is_start_of(first_lake) and result.glazed.is_empty() and not result.has_quit
+
   Session { game: Game.new(first_lake), palette }
 }
 
 pub fn Session.opening(self) -> Text { "{words.welcome}\n\n{words.help}\n\n{@overview()}" }
 
+// The position that these moves start from, and each one that they reach before any is refused.
+spec fn trail(from: Position, moves: [Move]) -> [Position] {
+  if moves.first() is some(move) and from.after(move) returns next {
+    [from] + trail(next, moves[1..])
+  } else {
+    [from]
+  }
+}
+
+// These claims start from what `command.parse` makes of the line, which is only tested.
 pub fn Session.reply(edit self, line: Str) -> Text {
+  spec was = old @game
+
+  // A mistyped line changes nothing, and nor does asking for a hint, a look, the list or help.
+  claim if command.parse(line) fails { identical(self, old self) }
+  claim if command.parse(line) returns :hint | :look | :list_lakes | :help {
+    identical(self, old self)
+  }
+
+  // A line's moves are played in order up to the first refusal, and each can be taken back.
+  claim if command.parse(line) returns :moves(moves) {
+    @game.number == was.number and @game.history() == was.past + trail(was.position, moves)
+  }
+
+  // Undo takes back just that many moves, or none if there aren't that many.
+  claim if command.parse(line) returns :undo(count) {
+    if count <= was.past.size {
+      @game.number == was.number and @game.history() == was.past[..=was.past.size - count]
+    } else {
+      identical(self, old self)
+    }
+  }
+
+  // Restarting or choosing a lake gives that lake's own start and breaths.
+  claim if command.parse(line) returns :restart { @game.is_start_of(was.number) }
+  claim if command.parse(line) returns :go_to_lake(number) { @game.is_start_of(number) }
+
+  // Only quit ends the session.
+  claim if command.parse(line) returns asked { @has_quit == (old @has_quit or asked is :quit) }
+
   asked = command.parse(line) catch e {
     return match e {
       NotationError(error) => words.not_understood(error)
@@ -49,8 +90,14 @@ pub fn Session.reply(edit self, line: Str) -> Text {
 
 // Stops at a refused move, since the moves after it were planned from somewhere else.
 fn Session.play(edit self, moves: [Move]) -> Text {
+  spec planned = (old @game).past + trail((old @game).position, moves)
+  claim @game.history() == planned
+
   var story = List<Text>()
-  for move in moves {
+  for at, move in moves {
+    invariant @game.number == (old @game).number
+    invariant @game.past + trail(@game.position, moves[at..]) == planned
+
     before = copy @game.position
     @game.play(move) catch refusal {
       story.push(words.move_refused(move, refusal))
