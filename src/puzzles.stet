@@ -10,11 +10,14 @@ pub type Puzzle {
 }
   // Each lake can be finished with the breaths given.
   claim @start.is_won_by(@solution)
+  // None is won before it's played.
+  claim not @start.is_won()
 
 // This runs when `all` is computed, so a lake with a wrong solution stops the build.
 fn puzzle(name: Str, intro: Str, breaths: Size, solution: Str, picture: Str) -> Puzzle {
   start = Position.from_picture(picture, breaths) catch _ { panic("a lake's picture is wrong") }
   moves = notation.parse_moves(solution) catch _ { panic("a lake's solution is misspelled") }
+  if start.is_won() { panic("a lake has no water") }
   if not start.is_won_by(moves) { panic("a lake's solution doesn't finish it") }
   Puzzle { name, intro, start, solution: moves }
 }

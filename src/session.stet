@@ -15,6 +15,18 @@ pub type Session {
   glazed: Set<Number> = Set(),  // The lakes that have been won since the program started.
   pub readonly has_quit: Bool = false,
 }
+  // A win is never left unmarked, even one that an undo could bring back.
+  claim if @game.position.is_won() or any earlier in @game.past { earlier.is_won() } {
+    @glazed.has(@game.number)
+  }
+
+  // A lake is only marked while it's in play and won, and no mark is ever lost.
+  claim every pub method {
+    every lake: Number {
+      @glazed.has(lake)
+        == ((old @glazed).has(lake) or (lake == @game.number and @game.position.is_won()))
+    }
+  }
 
 pub fn Session.new(first_lake: Number, palette: ColorSupport = :plain) -> Session {
   claim result.game.is_start_of(first_lake) and result.glazed.is_empty() and not result.has_quit
@@ -30,6 +42,15 @@ spec fn trail(from: Position, moves: [Move]) -> [Position] {
     [from] + trail(next, moves[1..])
   } else {
     [from]
+  }
+}
+
+// Whether `to` is the first lake after `from` that isn't glazed, going on from the last to the
+// first.
+spec fn is_next(from: Number, to: Number, glazed: Set<Number>) -> Bool {
+  to != from and not glazed.has(to) and every lake: Number {
+    is_passed = if from < to { from < lake < to } else { lake > from or lake < to }
+    if is_passed { glazed.has(lake) }
   }
 }
 
@@ -60,6 +81,15 @@ pub fn Session.reply(edit self, line: Str) -> Text {
   // Restarting or choosing a lake gives that lake's own start and breaths.
   claim if command.parse(line) returns :restart { @game.is_start_of(was.number) }
   claim if command.parse(line) returns :go_to_lake(number) { @game.is_start_of(number) }
+
+  // Next starts the nearest other lake that isn't glazed. If there's none, it changes nothing.
+  claim if command.parse(line) returns :next_lake {
+    if every lake: Number { lake == was.number or @glazed.has(lake) } {
+      identical(self, old self)
+    } else {
+      @game.is_start_of(@game.number) and is_next(was.number, @game.number, @glazed)
+    }
+  }
 
   // Only quit ends the session.
   claim if command.parse(line) returns asked { @has_quit == (old @has_quit or asked is :quit) }
@@ -128,6 +158,12 @@ fn Session.begin(edit self, lake: Number) -> Text {
 // Goes on to the next lake that isn't glazed, coming round to any that were passed over.
 fn Session.begin_next(edit self) -> Text {
   for step in 1..puzzles.all.size {
+    invariant every passed: Number {
+      if 0 < passed - @game.number < step or passed + puzzles.all.size - @game.number < step {
+        @glazed.has(passed)
+      }
+    }
+
     lake = (@game.number - 1 + step) % puzzles.all.size + 1
     if not @glazed.has(lake) { return @begin(lake) }
   }
@@ -135,7 +171,16 @@ fn Session.begin_next(edit self) -> Text {
   if @is_all_glazed() { words.morning } else { words.last_lake }
 }
 
-fn Session.is_all_glazed(self) -> Bool { @glazed.size == puzzles.all.size }
+fn Session.is_all_glazed(self) -> Bool {
+  claim result == every lake: Number { @glazed.has(lake) }
+
+  proof pigeonhole_in_range(@glazed.keys(), lake => lake, 1, puzzles.all.size + 1)
+  proof if every lake: Number { @glazed.has(lake) } {
+    pigeonhole(range_list(1, puzzles.all.size + 1), lake => lake, @glazed.keys())
+  }
+
+  @glazed.size == puzzles.all.size
+}
 
 fn Session.overview(self) -> Text { @with_lake(words.heading(@game)) }
 
