@@ -44,8 +44,35 @@ fn parse_square(symbol: Str) -> Square {
 
 // Draws the lake inside a border of bank.
 pub fn draw(lake: Lake, dragon: Spot, palette: ColorSupport = :plain) -> Text {
+  layout(lake, dragon).map(runs => tui.format_runs(runs, palette)).join("\n")
+}
+
+// Whether a run shows what's really at this spot, in that thing's own colors.
+spec fn shows(run: Run, lake: Lake, dragon: Spot, spot: Spot) -> Bool {
+  if spot == dragon {
+    run.text == " D" and run.style == dragon_style
+  } else {
+    run.text == " {lake.at(spot).symbol}" and run.style == style_of(lake.at(spot))
+  }
+}
+
+// Returns each line of a drawing as a run for its margin, and then a run for each square.
+fn layout(lake: Lake, dragon: Spot) -> List<List<Run>> {
+  // No row or column is cut off, and nor is the border.
+  claim result.size == lake.rows.size + 2
+  claim every runs in result {
+    every squares in lake.rows { runs.size >= squares.size + 3 }
+  }
+
+  // Every square and the dragon are drawn where they are.
+  claim every line, runs in result {
+    runs.first() == Run { text: " " } and every at in 1..runs.size {
+      shows(runs[at], lake, dragon, Spot { row: line - 1, column: at - 2 })
+    }
+  }
+
   width = lake.rows.map(row => row.size).max() else 0
-  var lines = List<Text>()
+  var lines = List<List<Run>>()
   for row in -1..=lake.rows.size {
     var runs: List<Run> = [Run { text: " " }]
     for column in -1..=width {
@@ -60,10 +87,10 @@ pub fn draw(lake: Lake, dragon: Spot, palette: ColorSupport = :plain) -> Text {
       )
     }
 
-    lines.push(tui.format_runs(runs, palette))
+    lines.push(runs)
   }
 
-  lines.join("\n")
+  lines
 }
 
 test "a drawing has a border, and fills out short rows with bank" {
