@@ -91,6 +91,12 @@ pub fn Session.reply(edit self, line: Str) -> Text {
     }
   }
 
+  // A look shows the game as it now is, and so does every line that changes it.
+  claim if command.parse(line) returns :look or @game != was { result.ends_with(@view()) }
+
+  // A hint is about the game as it now is.
+  claim if command.parse(line) returns :hint { result == words.advice(hint.for_game(@game)) }
+
   // Only quit ends the session.
   claim if command.parse(line) returns asked { @has_quit == (old @has_quit or asked is :quit) }
 
@@ -122,6 +128,7 @@ pub fn Session.reply(edit self, line: Str) -> Text {
 fn Session.play(edit self, moves: [Move]) -> Text {
   spec planned = (old @game).past + trail((old @game).position, moves)
   claim @game.history() == planned
+  claim result.ends_with(@view())
 
   var story = List<Text>()
   for at, move in moves {
@@ -185,11 +192,22 @@ fn Session.is_all_glazed(self) -> Bool {
 fn Session.overview(self) -> Text { @with_lake(words.heading(@game)) }
 
 fn Session.with_lake(self, message: Str) -> Text {
+  claim result.ends_with(@view())
+
+  "{message}\n\n{@view()}"
+}
+
+// The drawing and the status line, and after a win, what comes next.
+fn Session.view(self) -> Text {
+  claim result.starts_with(
+    "{picture.draw(@game.position.lake, @game.position.dragon, @palette)}\n\n{words.status(@game)}"
+  )
+
   drawing = picture.draw(@game.position.lake, @game.position.dragon, @palette)
-  var reply = "{message}\n\n{drawing}\n\n{words.status(@game)}"
+  var view = "{drawing}\n\n{words.status(@game)}"
   if @game.position.is_won() {
-    reply.add(if @is_all_glazed() { "\n\n{words.morning}" } else { " {words.go_on}" })
+    view.add(if @is_all_glazed() { "\n\n{words.morning}" } else { " {words.go_on}" })
   }
 
-  reply
+  view
 }

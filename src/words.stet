@@ -61,6 +61,16 @@ pub fn heading(game: Game) -> Text {
 }
 
 pub fn status(game: Game) -> Text {
+  // It gives the true breaths left, breaths at the start and count of water.
+  spec given = game.history()[0].breaths
+  spec water = game.position.lake.water_count()
+  spec true_counts = "Breaths left: {game.position.breaths} of {given}. Water left: {water}."
+  claim result.starts_with(true_counts)
+
+  // It announces a win exactly when there's no water, and says no more while play can go on.
+  claim result.ends_with("!") == (water == 0)
+  claim (result == true_counts) == (water > 0 and game.position.breaths > 0)
+
   position = game.position
   counts = "Breaths left: {position.breaths} of {game.puzzle().start.breaths}. Water left: {position.lake.water_left()}."
   if position.is_won() {
