@@ -1,3 +1,4 @@
+import ./lake { Spot }
 import ./notation
 
 // Returns the reply to the last of these lines.
@@ -79,6 +80,20 @@ test "the list marks the lakes that were won, and the one in play" {
     """)
 }
 
+test "a won lake stays won as the dragon slides, and stays marked after an undo" {
+  expect last_reply(1, ["be e bs s bw", "w", "undo"]).ends_with(words.go_on)
+  expect last_reply(1, ["be e bs s bw w", "hint"]) == "There's nothing left to freeze here."
+  expect last_reply(1, ["be e bs s bw", "undo"]).ends_with("Breaths left: 1 of 3. Water left: 3.")
+  expect last_reply(1, ["be e bs s bw", "undo", "lakes"]).count("glazed") == 1
+}
+
+test "a win counts if a refusal follows it, but not if one comes before it" {
+  expect last_reply(1, ["be e bs s bw bn"]).contains("breathe north: no breaths are left.\n\n")
+  expect last_reply(1, ["be e bs s bw bn", "lakes"]).count("glazed") == 1
+  expect last_reply(1, ["be e bs s s bw"]).contains("Skipped the 1 move after that.")
+  expect last_reply(1, ["be e bs s s bw", "lakes"]).count("glazed") == 0
+}
+
 test "next passes over glazed lakes, and comes round to the first" {
   expect last_reply(1, ["next"]).starts_with("Lake 2 of 12")
   expect last_reply(1, ["be e bs s bw", "lake 12", "next"]).starts_with("Lake 2 of 12")
@@ -119,5 +134,100 @@ test "any run of commands is understood, and every reply fits 80 columns" (lines
     reply = session.reply(typed.line())
     expect reply != words.not_understood(:unknown_word)
     expect reply.lines().all(line => line.size <= 80)
+  }
+}
+
+// The session again, as a plain list of positions.
+type Model { lake: Number, positions: List<Position>, won: List<Number> = [] }
+
+// Random moves seldom win, so `solve` types a lake's solution, less a few moves at its end.
+type Step = moves(Moves) | solve(Few) | undo(Few) | restart | next | lake(Number) | hint | typo
+type Moves = List<Move> where 1 <= it.size <= 6
+type Few = Int where 0 <= it <= 2
+type Steps = List<Step> where it.size <= 20
+
+fn Model.position(self) -> read Position { @positions[@positions.size - 1] }
+
+fn Model.begin(edit self, lake: Number) {
+  @lake = lake
+  @positions = [puzzles.all[lake - 1].start]
+}
+
+fn Model.play(edit self, moves: [Move]) -> Text {
+  for move in moves {
+    next = @position().after(move) catch _ { break }
+    if next.is_won() { @won.push(@lake) }
+    @positions.push(next)
+  }
+
+  notation.write_moves(moves)
+}
+
+// Takes a step, and returns the line that a player would type for it.
+fn Model.act(edit self, step: Step) -> Text {
+  match step {
+    :moves(moves) => return @play(moves)
+    :solve(left_out) => {
+      solution = puzzles.all[@lake - 1].solution
+      return @play(solution[..solution.size - left_out])
+    }
+    :undo(count) => {
+      if count < @positions.size { @positions.truncate(@positions.size - count) }
+      return "undo {count}"
+    }
+    :lake(lake) => {
+      @begin(lake)
+      return "lake {lake}"
+    }
+    :restart => @begin(@lake)
+    :next => {
+      numbers = List.filled_by(puzzles.all.size, index => index + 1)
+      others = numbers[@lake..] + numbers[..@lake - 1]
+      if others.find_where(lake => not @won.has(lake)) is some(at) { @begin(others[at]) }
+    }
+    :hint | :typo => {}
+  }
+
+  "{step}"
+}
+
+// Reads a reply as the player does, and counts the water in its drawing.
+fn Model.expect_shown_in(self, reply: Str) {
+  position = @position()
+  [_, drawing, status, ..] = reply.split_text("\n\n").list() else panic("no lake is shown")
+  for row, line in drawing.lines() {
+    for column, symbol in line.words().list() {
+      spot = Spot { row: row - 1, column: column - 1 }
+      expect symbol == if spot == position.dragon { "D" } else { "{position.lake.at(spot).symbol}" }
+    }
+  }
+
+  water = drawing.count("~")
+  given = @positions[0].breaths
+  expect drawing.count("D") == 1
+  expect status.lines()[0] == "Breaths left: {position.breaths} of {given}. Water left: {water}."
+  expect status.contains("{puzzles.all[@lake - 1].name} is glazed") == (water == 0)
+  expect status.contains("out of breath") == (water > 0 and position.breaths == 0)
+  expect (reply.ends_with(words.go_on) or reply.ends_with(words.morning)) == (water == 0)
+}
+
+test "what the player sees agrees with a plain model" (first: Number, steps: Steps) {
+  var session = Session.new(first)
+  var model = Model { lake: first, positions: [puzzles.all[first - 1].start] }
+  for step in steps {
+    before = copy model
+    reply = session.reply(model.act(step))
+    if model != before { model.expect_shown_in(reply) }
+
+    look = session.reply("look")
+    expect look.starts_with("Lake {model.lake} of 12: {puzzles.all[model.lake - 1].name}\n")
+    model.expect_shown_in(look)
+
+    list = session.reply("lakes").lines()
+    expect list.size == puzzles.all.size
+    for index, line in list {
+      expect line.starts_with(">") == (index + 1 == model.lake)
+      expect line.ends_with("glazed") == model.won.has(index + 1)
+    }
   }
 }
