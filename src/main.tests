@@ -1,4 +1,5 @@
 // These tests run the real main on a simulated machine.
+import extra/tui
 import server/scenarios { becomes_true, run_command, start_command }
 import ./notation
 
@@ -24,6 +25,17 @@ test "each line is answered before the next is typed, and quit ends the game" wi
     expect becomes_true(1s, () => game.stdout().contains("Breaths left: 2 of 3."))
     game.type_text("quit\n")
     expect game.wait_for_exit(1s) == 0
+  })
+}
+
+test "one session answers every line in order, and none after quit" with scenarios {
+  lines = ["be e be e", "hint", "oops", "", "undo", "bn bs", "lakes", "next", "restart", "quit"]
+  var session = Session.new(2), expected = "{session.opening()}\n\n"
+  expect expected.ends_with("{session.reply("look")}\n\n")
+  for line in lines { expected.add("{session.reply(line)}\n\n") }
+  with_game(() => {
+    result = run_command("2", input: "{lines.join("\n")}\nlook\n")
+    expect result.stdout == expected and result.exit_code == 0
   })
 }
 
@@ -53,5 +65,25 @@ test "the lake has colors on a terminal, and none in a pipe" with scenarios {
     expect becomes_true(1s, () => game.stdout().contains("Breaths left"))
     expect game.stdout().bytes.has(0x1b)
     expect not run_command("").stdout.bytes.has(0x1b)
+  })
+}
+
+test "a terminal shows the same lake with NO_COLOR as without it" with scenarios {
+  no_color = each("", "1")
+  scenarios.run(main, autostart: false, settings: ["NO_COLOR={no_color}"], () => {
+    game = start_command("4", has_terminal: true)
+    game.type_text("bn be n\r")
+    expect becomes_true(1s, () => game.stdout().contains("Breaths left: 3 of 5. Water left: 7."))
+
+    var pane = tui.Pane.new(80, 12, 0)
+    _ = pane.push(game.terminal_output())
+    rows = pane.frame(0).text().lines().map(line => "{line.trim()}").join("\n")
+    expect rows.contains("# # # # # #\n# D ~ ~ ~ #\n# . o . o #\n# ~ ~ ~ ~ #\n# # # # # #")
+
+    has_color = pane.frame(0).runs().any(runs => {
+      runs.any(run => run.style.color != :usual or run.style.background != :usual)
+    })
+
+    expect has_color == no_color.is_empty()
   })
 }

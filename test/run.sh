@@ -17,3 +17,9 @@ expect_text 'Horseshoe Creek is glazed'
 # A hint has to look back over all of these moves to find the mistake.
 { echo 'be e be'; yes 'w e' | head -n 20000; echo hint; } | "$PROGRAM" 2 > out
 expect_text 'Try: undo 40000'
+
+# Input that can't be read is an error, and not the end of the game.
+code=0
+"$PROGRAM" < . > out 2>&1 || code=$?
+[ "$code" = 1 ] || { echo "expected exit code 1, but got $code"; exit 1; }
+expect_text 'glaze: '
