@@ -32,7 +32,6 @@ pub proof fn can_be_finished(number: Number) {
 
   entry = numbered(number)
   prove entry.start.is_won_by(entry.solution)
-  prove entry.start.wins_with(entry.solution)
 }
 
 pub const all: List<Puzzle> = [

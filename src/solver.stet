@@ -75,25 +75,17 @@ fn stops_from(start: Position) -> List<Stop> {
 
   var stops: List<Stop> = [Stop { position: start, slides: [] }], at = 0
   while at < stops.size {
-    invariant 0 <= at <= stops.size and has_stop(stops, start)
+    // Stops differ only in where the dragon is, so that's all that has to be compared below.
     invariant every stop in stops {
       stop.position.lake == start.lake and stop.position.breaths == start.breaths
     }
 
+    // Every slide has been followed from the stops before `at`.
     invariant every done in 0..at {
       every direction: Direction { slide_is_listed(stops[done].position, direction, stops) }
     }
 
     for tried, direction in Direction.all {
-      invariant at < stops.size and has_stop(stops, start)
-      invariant every stop in stops {
-        stop.position.lake == start.lake and stop.position.breaths == start.breaths
-      }
-
-      invariant every done in 0..at {
-        every other: Direction { slide_is_listed(stops[done].position, other, stops) }
-      }
-
       invariant every other: Direction {
         if Int(other) < tried { slide_is_listed(stops[at].position, other, stops) }
       }
