@@ -18,12 +18,18 @@
 5. Each lake can be finished with the breaths given.
 6. A move that's refused costs me nothing, and taking a move back puts everything as it was.
 7. A hint never leads me astray, and never tells me to give up on a lake that I could finish.
+   It never has me take back more moves than I must.
+8. A lake is marked glazed only once I've won it.
+9. A restart gives me the lake's own start and breaths. A hint, a look or a mistyped line changes
+   nothing.
+10. The drawing and the status line show me the true position, in color or not.
 
 ## Other rules
 - A line with a word that the game doesn't know plays none of its moves. Otherwise its moves are
   played until one is refused, and the rest are skipped.
 - Case doesn't matter. Up, right, down and left are also directions, and `u`, `r`, `h`, `q` and `?`
-  are short for undo, restart, hint, quit and help. An empty line is `look`.
+  are short for undo, restart, hint, quit and help. An empty line is `look`, `exit` is `quit`, and
+  `lake` alone is `lakes`. `b` and `breath` are `breathe`, and `b` joins any direction, as in `beast`.
 - Undo and hints are free and unlimited. Asking to undo more moves than were made undoes none.
   Restarting or changing lakes forgets the moves, and can't be undone.
 - The game says when the breaths have run out, but only a hint reveals an earlier dead end.

@@ -40,14 +40,43 @@ Proved, for any lake and any move:
 - A breath freezes exactly the water in its line, and costs one breath. It's refused only if none is
   left or it would freeze nothing.
 - A lake counts as won exactly when no water is left, apart from otter holes.
+- The count of water left is exact, and each breath lowers it by one to three.
 - A refused move changes nothing, and taking a move back restores the game exactly.
 
-Checked by playing the moves through those rules:
-- Each lake can be finished with the breaths given. Its solution is played when the program is
-  built, and a wrong one stops the build.
-- The way to win that a hint's moves are taken from is played out on every call.
+Proved of hints, in any game on any lake:
+- A hint finds that it can't be done exactly when no moves, however many, could win.
+- Its undo count is the fewest after which the lake can be won, and there's always such a count.
+
+Proved of the session, for whatever command a line is read as:
+- Every game is a chain of allowed moves from its lake's start.
+- A line's moves are played in order up to the first refusal, and none after it.
+- Undo takes back just that many moves, or none if there aren't that many.
+- A restart or a choice of lake gives that lake's own start and breaths. `next` does so for the
+  first lake after this one that isn't glazed, and changes nothing if there's no other.
+- A hint, a look, the list, help and a line that isn't understood change nothing.
+- A lake is marked glazed when it's won and never before, and stays marked.
+
+Proved of what's shown:
+- A look, and every line that changes the game, is answered with the drawing and the status of the
+  game as it then is.
+- The status line has the true breaths left, breaths given and water left.
+- The drawing is laid out with every square and the dragon in their places, and nothing cut off.
+  That proof stops before the layout becomes text and color codes.
+
+A single move is proved never to crash or hang. The other proofs are about the answer that's given,
+so it's only tested that a hint or a reply always comes.
+
+Checked by playing the moves through the proved rules:
+- Each lake has water, and can be finished with the breaths given. Its solution is played when the
+  program is built, and a wrong one stops the build.
+- The way to win that a hint's moves are taken from is played out on every call. It's proved that
+  they're the start of that way, up to its first breath.
 
 Only tested:
-- That a hint says "it can't be done" only when that's so, and that following hints wins.
-- That no lake can be finished with fewer breaths.
-- Reading commands, restarting and choosing lakes, and all that's drawn and printed.
+- Which command a line is read as, and which lines aren't understood.
+- Turning the layout into text, and which symbol and color each square has. The colored drawing is
+  read back from a simulated terminal.
+- All other wording: the account of each move and refusal, a hint's sentence, the list of lakes and
+  the endings.
+- That no lake can be finished with fewer breaths, and that following hints to the end wins.
+- Reading input, printing replies, NO_COLOR and the exit codes.
