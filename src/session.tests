@@ -42,6 +42,13 @@ test "a refused move is free, and ends the line" {
   expect last_reply(1, ["e"]).contains("can't slide east: open water is in the way.")
 }
 
+test "a refused breath doesn't deny water that's out of reach" {
+  reply = last_reply(2, ["be", "be"])
+  expect reply.contains("# D . . . ~ ~ ~ #")
+  expect reply.lines()[0]
+    == "The dragon can't breathe east: there's nothing to freeze within reach."
+}
+
 test "a line with a mistake in it plays nothing" {
   expect last_reply(1, ["be e oops"]).contains("Type help")
   expect last_reply(1, ["be breathe"]).starts_with("Which way?")
