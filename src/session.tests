@@ -38,7 +38,7 @@ test "a refused move is free, and ends the line" {
   )
   expect reply.ends_with("Breaths left: 2 of 3. Water left: 6.")
   expect last_reply(1, ["be be"])
-    .contains("can't breathe east: there's nothing to freeze that way.")
+    .contains("can't breathe east: there's nothing to freeze within reach.")
   expect last_reply(1, ["e"]).contains("can't slide east: open water is in the way.")
 }
 

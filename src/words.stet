@@ -15,8 +15,9 @@ pub const welcome = """
   """
 
 pub const help = """
-  A breath freezes the water in the three squares ahead. On ice the dragon can't
-  stop: it slides until it meets a bank, a rock or open water. Slides are free.
+  A breath freezes the water in the three squares ahead, but can't reach past a
+  bank or a rock. On ice the dragon can't stop: it slides until it meets a bank,
+  a rock or open water. Slides are free.
 
     D dragon   ~ water   . ice   o otter hole   ^ rock   # bank
 
@@ -105,7 +106,7 @@ pub fn move_refused(move: Move, refusal: Refusal) -> Text {
   reason = match refusal {
     :blocked(square) => "{obstacle_name(square)} is in the way"
     :out_of_breath => "no breaths are left"
-    :nothing_to_freeze => "there's nothing to freeze that way"
+    :nothing_to_freeze => "there's nothing to freeze within reach"
   }
 
   "The dragon can't {attempt}: {reason}."
