@@ -32,6 +32,7 @@ pub fn Game.new(number: Number) -> Game {
 pub fn Game.puzzle(self) -> read Puzzle { puzzles.numbered(@number) }
 
 pub fn Game.play(edit self, move: Move) {
+  claim succeeds == ((old @position).after(move) returns _)
   claim if succeeds { @position == (old @position).after(move) }
   claim if succeeds {
     @past == old @past + [old @position] and @number == old @number

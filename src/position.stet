@@ -1,5 +1,5 @@
 // The rules of play: which moves are allowed, what they cost, and when a lake is won.
-import ./lake { Direction, Lake, Spot, Square }
+import ./lake { Direction, Lake, Spot, Square, is_in_line }
 import ./picture
 
 pub type Move = slide(Direction) | breathe(Direction)
@@ -46,6 +46,22 @@ pub fn Position.after(self, move: Move) -> Position {
     }
   }
 
+  // The dragon goes straight that way, and never jumps anything. This doesn't rest on `Spot.ahead`.
+  claim if move is :slide(direction) and succeeds {
+    distance =
+      (result.dragon.row - @dragon.row).abs() + (result.dragon.column - @dragon.column).abs()
+    is_in_line(@dragon, direction, distance, result.dragon) and every spot: Spot {
+      if is_in_line(@dragon, direction, distance, spot) { @lake.at(spot) == :ice }
+    }
+  }
+
+  // Nor does it stop with ice in front of it.
+  claim if move is :slide(direction) and succeeds {
+    every spot: Spot {
+      if is_in_line(result.dragon, direction, 1, spot) { @lake.at(spot) != :ice }
+    }
+  }
+
   // A breath is allowed exactly when one is left and it would freeze something.
   claim if move is :breathe(direction) {
     succeeds == (@breaths > 0 and any spot: Spot { @lake.would_freeze(@dragon, direction, spot) })
@@ -63,6 +79,14 @@ pub fn Position.after(self, move: Move) -> Position {
   claim if move is :breathe(_) and succeeds {
     1 <= @lake.water_count() - result.lake.water_count() <= 3
   }
+
+  // A refusal gives the true reason.
+  claim if fails Refusal.blocked(obstacle) {
+    move is :slide(direction) and obstacle == @lake.at(@dragon.ahead(direction, 1))
+  }
+
+  claim (fails Refusal.out_of_breath) == (move is :breathe(_) and @breaths == 0)
+  claim if fails Refusal.nothing_to_freeze { move is :breathe(_) }
 
   match move {
     :slide(direction) => {
