@@ -10,22 +10,14 @@ pub type Solver { hopeless: Set<Position> = Set() }
 
 pub fn Solver.new() -> Solver { Solver {} }
 
-// Returns moves that win from here, or none if there are none.
-pub fn Solver.solve(edit self, position: Position) -> List<Move>? {
-  claim if result is some(moves) { position.is_won_by(moves) }
-  claim (result is none) == position.is_lost()
-
-  moves = try @search(position)
-  if not position.is_won_by(moves) { panic("the solver's moves don't win") }
-  moves
-}
-
 // A position that the dragon can slide to, and the slides that take it there.
 type Stop { position: Position, slides: List<Move> }
 
-// Tries every breath from every stop. Each level spends a breath, which limits the depth.
-fn Solver.search(edit self, position: Position) -> List<Move>? {
-  claim if result is none { position.is_lost() }
+// Returns moves that win from here, or none if there are none. It tries every breath from every
+// stop. Each level spends a breath, which limits the depth.
+pub fn Solver.solve(edit self, position: Position) -> List<Move>? {
+  claim if result is some(moves) { position.wins_with(moves) }
+  claim (result is none) == position.is_lost()
 
   prove every moves: List<Move> {
     if position.wins_with(moves) { position.lake.water_count() <= 3 * position.breaths }
@@ -50,7 +42,10 @@ fn Solver.search(edit self, position: Position) -> List<Move>? {
 
       breath = Move.breathe(direction)
       next = stop.position.after(breath) catch _ { continue }
-      if @search(next) is some(rest) { return stop.slides + [breath] + rest }
+      if @solve(next) is some(rest) {
+        proof wins_by_way_of(position, stop.slides, stop.position, [breath] + rest)
+        return stop.slides + [breath] + rest
+      }
     }
   }
 
@@ -68,6 +63,7 @@ fn Solver.search(edit self, position: Position) -> List<Move>? {
 // Lists every stop that slides alone can reach, the nearest first.
 fn stops_from(start: Position) -> List<Stop> {
   claim has_stop(result, start)
+  claim every stop in result { leads_to(start, stop.slides, stop.position) }
   claim every stop in result { stop.position.lake == start.lake }
   claim every stop in result {
     every direction: Direction { slide_is_listed(stop.position, direction, result) }
@@ -79,6 +75,8 @@ fn stops_from(start: Position) -> List<Stop> {
     invariant every stop in stops {
       stop.position.lake == start.lake and stop.position.breaths == start.breaths
     }
+
+    invariant every stop in stops { leads_to(start, stop.slides, stop.position) }
 
     // Every slide has been followed from the stops before `at`.
     invariant every done in 0..at {
@@ -93,6 +91,7 @@ fn stops_from(start: Position) -> List<Stop> {
       slide = Move.slide(direction)
       position = stops[at].position.after(slide) catch _ { continue }
       if not stops.any(stop => stop.position.dragon == position.dragon) {
+        proof leads_on(start, stops[at].slides, stops[at].position, slide, position)
         stops.push(Stop { position, slides: stops[at].slides + [slide] })
       }
     }

@@ -1,5 +1,31 @@
-// Why the solver misses no way to win.
+// Why the solver's moves win, and why it misses no way to win.
 part of solver
+
+// Whether these moves are all allowed, and end in `to`.
+spec fn leads_to(from: Position, moves: [Move], to: Position) -> Bool {
+  move = moves.first() else return from == to
+  from.after(move) returns next and leads_to(next, moves[1..], to)
+}
+
+proof fn leads_on(from: Position, moves: [Move], middle: Position, last: Move, to: Position) {
+  require leads_to(from, moves, middle), middle.after(last) returns end and end == to
+  decreases moves.size
+  claim leads_to(from, moves + [last], to)
+
+  if moves.first() is some(move) and from.after(move) returns next {
+    leads_on(next, moves[1..], middle, last, to)
+  }
+}
+
+proof fn wins_by_way_of(from: Position, moves: [Move], middle: Position, rest: [Move]) {
+  require leads_to(from, moves, middle), middle.wins_with(rest)
+  decreases moves.size
+  claim from.wins_with(moves + rest)
+
+  if moves.first() is some(move) and from.after(move) returns next {
+    wins_by_way_of(next, moves[1..], middle, rest)
+  }
+}
 
 // No way to win freezes more than three squares for each breath.
 proof fn needs_enough_breaths(position: Position, moves: [Move]) {
