@@ -1,6 +1,6 @@
 // Advice on what to do next.
 import ./game { Game }
-import ./position { Move }
+import ./position { Move, Position }
 import ./solver { Solver }
 import ./puzzles
 
@@ -9,6 +9,11 @@ pub type Hint = already_won | play(List<Move>) | undo(Int)
 // Gives the moves up to the next breath, or else the fewest moves to take back. A hint that ended
 // on a slide could be reversed by the next one, but hints that each spend a breath reach the end.
 pub fn for_game(game: Game) -> Hint {
+  // A hint always comes, unless a lake has so many breaths that a call for each fills the stack, or
+  // more water than an Int can count.
+  claim never panics except ["deep recursion", prelude.Slice.sum]
+  claim terminates
+
   claim (result is :already_won) == game.position.is_won()
 
   // It says that it can't be done exactly when no moves can win.
@@ -34,6 +39,7 @@ pub fn for_game(game: Game) -> Hint {
 
   var solver = Solver.new()
   if solver.solve(game.position) is some(moves) {
+    proof needs_a_breath(game.position, moves)
     breath = moves.find_where(move => move is :breathe(_)) else panic("slides freeze nothing")
     prove game.position.wins_with(moves[..breath + 1] + moves[breath + 1..])
     return :play(copy moves[..breath + 1])
@@ -48,4 +54,14 @@ pub fn for_game(game: Game) -> Hint {
   // This is never reached, since the game began at a start that has a solution.
   prove false by { puzzles.can_be_finished(game.number) }
   panic("every lake can be finished from its start")
+}
+
+proof fn needs_a_breath(position: Position, moves: [Move]) {
+  require position.wins_with(moves), position.lake.water_count() != 0
+  decreases moves.size
+  claim any move in moves { move is :breathe(_) }
+
+  if moves.first() is some(:slide(direction)) and position.after(:slide(direction)) returns next {
+    needs_a_breath(next, moves[1..])
+  }
 }

@@ -1,5 +1,5 @@
 // Searches for a way to finish a lake, by the same rules that the player moves by.
-import ./lake { Direction, breath_reach }
+import ./lake { Direction, Lake, Spot, breath_reach }
 import ./position { Move, Position }
 
 part proofs/solver
@@ -16,6 +16,7 @@ type Stop { position: Position, slides: List<Move> }
 // Returns moves that win from here, or none if there are none. It tries every breath from every
 // stop. Each level spends a breath, which limits the depth.
 pub fn Solver.solve(edit self, position: Position) -> List<Move>? {
+  decreases position.breaths
   claim if result is some(moves) { position.wins_with(moves) }
   claim (result is none) == position.is_lost()
 
@@ -65,12 +66,17 @@ fn stops_from(start: Position) -> List<Stop> {
   claim has_stop(result, start)
   claim every stop in result { leads_to(start, stop.slides, stop.position) }
   claim every stop in result { stop.position.lake == start.lake }
+  claim every stop in result { stop.position.breaths == start.breaths }
   claim every stop in result {
     every direction: Direction { slide_is_listed(stop.position, direction, result) }
   }
 
   var stops: List<Stop> = [Stop { position: start, slides: [] }], at = 0
   while at < stops.size {
+    // No spot is listed twice, so the list can't grow forever.
+    invariant stops.all_distinct(stop => stop.position.dragon)
+    decreases spots_of(start.lake, start.lake.rows.size).size - at
+
     // Stops differ only in where the dragon is, so that's all that has to be compared below.
     invariant every stop in stops {
       stop.position.lake == start.lake and stop.position.breaths == start.breaths
@@ -83,7 +89,9 @@ fn stops_from(start: Position) -> List<Stop> {
       every direction: Direction { slide_is_listed(stops[done].position, direction, stops) }
     }
 
+    proof stops_fit(stops, start.lake)
     for tried, direction in Direction.all {
+      invariant stops.all_distinct(stop => stop.position.dragon)
       invariant every other: Direction {
         if Int(other) < tried { slide_is_listed(stops[at].position, other, stops) }
       }

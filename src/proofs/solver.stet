@@ -67,3 +67,29 @@ proof fn no_way_out(stops: [Stop], position: Position, moves: List<Move>) {
     no_way_out(stops, next, moves[1..])
   }
 }
+
+// The spots in a lake's first rows.
+spec fn spots_of(lake: Lake, rows: Int) -> [Spot] {
+  require 0 <= rows <= lake.rows.size
+  decreases rows
+  claim every spot: Spot {
+    if spot.row < rows and lake.at(spot) == :ice { result.has(spot) }
+  }
+
+  if rows == 0 { return [] }
+  row = rows - 1
+  last = range_list(0, lake.rows[row].size).map(column => Spot { row, column })
+  prove every spot: Spot {
+    if spot.row == row and lake.at(spot) == :ice { last[spot.column] == spot and last.has(spot) }
+  }
+
+  spots_of(lake, row) + last
+}
+
+proof fn stops_fit(stops: [Stop], lake: Lake) {
+  require stops.all_distinct(stop => stop.position.dragon)
+  require every stop in stops { lake.at(stop.position.dragon) == :ice }
+  claim stops.size <= spots_of(lake, lake.rows.size).size
+
+  pigeonhole(stops, stop => stop.position.dragon, spots_of(lake, lake.rows.size))
+}
