@@ -58,6 +58,10 @@ spec fn is_next(from: Number, to: Number, glazed: Set<Number>) -> Bool {
 pub fn Session.reply(edit self, line: Str) -> Text {
   spec was = old @game
 
+  // Every line gets a reply.
+  claim never panics except ["deep recursion", prelude.Slice.sum]
+  claim terminates
+
   // A mistyped line changes nothing, and nor does asking for a hint, a look, the list or help.
   claim if command.parse(line) fails { identical(self, old self) }
   claim if command.parse(line) returns :hint | :look | :list_lakes | :help {

@@ -84,6 +84,9 @@ pub fn status(game: Game) -> Text {
 }
 
 pub fn move_made(move: Move, before: Position, after: Position) -> Text {
+  proved require before.after(move) returns next and next == after
+  claim never panics except [prelude.Slice.sum]
+
   match move {
     :breathe(direction) => {
       frozen = before.lake.water_left() - after.lake.water_left()
@@ -98,6 +101,9 @@ pub fn move_made(move: Move, before: Position, after: Position) -> Text {
 }
 
 pub fn move_refused(move: Move, refusal: Refusal) -> Text {
+  proved require refusal is not :blocked(:ice)
+  claim never panics
+
   attempt = match move {
     :slide(direction) => "slide {direction.name}"
     :breathe(direction) => "breathe {direction.name}"
