@@ -203,9 +203,13 @@ fn Session.with_lake(self, message: Str) -> Text {
 
 // The drawing and the status line, and after a win, what comes next.
 fn Session.view(self) -> Text {
-  claim result.starts_with(
+  spec shown =
     "{picture.draw(@game.position.lake, @game.position.dragon, @palette)}\n\n{words.status(@game)}"
-  )
+  claim result.starts_with(shown)
+
+  // Morning follows them exactly when this lake is won and no other is left.
+  claim (result == "{shown}\n\n{words.morning}")
+    == (@game.position.is_won() and every lake: Number { @glazed.has(lake) })
 
   drawing = picture.draw(@game.position.lake, @game.position.dragon, @palette)
   var view = "{drawing}\n\n{words.status(@game)}"

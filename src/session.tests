@@ -106,15 +106,15 @@ test "next passes over glazed lakes, and comes round to the first" {
   expect last_reply(1, ["be e bs s bw", "lake 12", "next"]).starts_with("Lake 2 of 12")
 }
 
-test "morning comes only when every lake is glazed" {
-  var session = Session.new(1)
-  for lake in 1..puzzles.all.size {
-    expect session.reply(solution_of(lake)).ends_with(words.go_on)
+test "morning comes only when every lake is glazed, whichever is the last" {
+  var session = Session.new(each(1..=puzzles.all.size))
+  for _ in 1..puzzles.all.size {
+    expect session.reply(solution_of(session.game.number)).ends_with(words.go_on)
     _ = session.reply("next")
   }
 
   expect session.reply("next") == words.last_lake
-  expect session.reply(solution_of(puzzles.all.size)).ends_with(words.morning)
+  expect session.reply(solution_of(session.game.number)).ends_with(words.morning)
   expect session.reply("next") == words.morning
 }
 
@@ -215,7 +215,10 @@ fn Model.expect_shown_in(self, reply: Str) {
   expect status.lines()[0] == "Breaths left: {position.breaths} of {given}. Water left: {water}."
   expect status.contains("{puzzles.all[@lake - 1].name} is glazed") == (water == 0)
   expect status.contains("out of breath") == (water > 0 and position.breaths == 0)
-  expect (reply.ends_with(words.go_on) or reply.ends_with(words.morning)) == (water == 0)
+
+  is_all_won = Set.of(@won).size == puzzles.all.size
+  expect reply.ends_with(words.go_on) == (water == 0 and not is_all_won)
+  expect reply.ends_with(words.morning) == (water == 0 and is_all_won)
 }
 
 test "what the player sees agrees with a plain model" (first: Number, steps: Steps) {
