@@ -124,6 +124,27 @@ test "a hint can be typed as it's printed, and asking for one is free" {
   expect last_reply(2, ["be", "hint", "look"]) == last_reply(2, ["be", "look"])
 }
 
+fn Session.follow_hint(edit self) -> Text {
+  advice = @reply("hint")
+  @reply(advice.cut_text("Try: ").1 else panic("a hint gave nothing to type"))
+}
+
+test "typing each hint as it's printed spends one breath, and wins any lake" {
+  lake: Number = each(1..=puzzles.all.size)
+  var session = Session.new(lake)
+  for left in reverse 0..puzzles.numbered(lake).start.breaths {
+    expect session.follow_hint().contains("Breaths left: {left} of")
+  }
+
+  expect session.game.position.is_won()
+}
+
+test "help repeats the rules, and a bad number is explained for its own command" {
+  expect last_reply(1, ["help"]) == words.help
+  expect last_reply(1, ["undo 0"]).starts_with("How many moves?")
+  expect last_reply(1, ["lake 13"]) == "The lakes are numbered from 1 to 12."
+}
+
 type Typed = move(Move) | undo(u8) | restart | hint | next | lake(u8) | lakes | help
 
 fn Typed.line(self) -> Text {
