@@ -38,4 +38,5 @@
 - `next` goes to the next lake that isn't glazed, and from the last lake comes round to the first.
 - The lake is in color on a terminal, unless NO_COLOR is set.
 - The exit code is 0 after `quit` or the end of input, won or not, 1 if input can't be read, and 2
-  for a wrong argument.
+  for a wrong argument. A closed pipe ends the game quietly with 141. If output is lost in another
+  way, as on a full disk, play goes on, and the program says so at its end and exits with 101.

@@ -23,3 +23,15 @@ code=0
 "$PROGRAM" < . > out 2>&1 || code=$?
 [ "$code" = 1 ] || { echo "expected exit code 1, but got $code"; exit 1; }
 expect_text 'glaze: '
+
+# Output that was lost is reported too.
+if [ -c /dev/full ]; then
+  code=0
+  echo be | "$PROGRAM" > /dev/full 2> out || code=$?
+  [ "$code" = 101 ] || { echo "expected exit code 101, but got $code"; exit 1; }
+  expect_text "couldn't write"
+fi
+
+# Once nobody is reading, the game ends quietly.
+yes look | head -n 100000 | { "$PROGRAM" 2> out || echo $? > code; } | head -n 1 > /dev/null
+[ "$(cat code)" = 141 ] && [ ! -s out ] || { echo "expected a quiet exit with 141"; exit 1; }
