@@ -2,12 +2,21 @@
 
 ## Open questions about the spec
 - **Must breaths and slides take strict turns?** The spec says that the player "alternates" them, but
-  only counts breaths. Here they come in any order, and slides are free.
+  only counts breaths. Here they come in any order, and slides are free. With strict turns, lakes 2,
+  6 to 10 and 12 couldn't be finished, and would need redrawing. If only two breaths in a row were
+  forbidden, all twelve still could.
+- **Should one key be able to lose progress?** Here `r` restarts with no undo, and `q` quits and
+  forgets the glazed lakes. They're beside the slides `e` and `w` on the keyboard, `r` could be meant
+  as "right", and the help lists neither. The alternative is to require the whole words.
+- **Should `beast` and `bright` be moves?** Here both breathe east, which can be undone. The
+  alternative is to join `b` only to `n`, `e`, `s` and `w`.
 - **Can an otter hole freeze?** Here it can't. A breath blows over it, and it stops a slide as any
-  open water does. So no lake is lost by icing an otter in.
+  open water does. So no lake is lost by icing an otter in. If it stopped a breath too, lakes 4, 8 and
+  10 couldn't be finished.
 - **Can the dragon walk on the bank?** Here it can't, or every corner would be in reach. It starts
   on one square of ice, and a slide stops on the last ice before the bank.
-- **How long is "a short line"?** Three squares, counting any ice and otter holes on the way.
+- **How long is "a short line"?** Three squares, counting any ice and otter holes on the way. With
+  two, no lake could be finished, and with four, only half of them.
 
 ## Rules that must always hold
 1. Ice never thaws. Banks, rocks and otter holes never change.
@@ -23,6 +32,8 @@
 9. A restart gives me the lake's own start and breaths. A hint, a look or a mistyped line changes
    nothing.
 10. The drawing and the status line show me the true position, in color or not.
+11. What I'm told of a move or a refusal is true of the lake that I see.
+12. Every line gets a reply, and morning comes only when every lake is glazed.
 
 ## Other rules
 - A line with a word that the game doesn't know plays none of its moves. Otherwise its moves are

@@ -41,9 +41,11 @@ Proved, for any lake and any move:
   left or it would freeze nothing.
 - A lake counts as won exactly when no water is left, apart from otter holes.
 - The count of water left is exact, and each breath lowers it by one to three.
-- A refused move changes nothing, and taking a move back restores the game exactly.
+- A refused move changes nothing, and the refusal has the true reason. Taking a move back restores
+  the game exactly.
 
 Proved of hints, in any game on any lake:
+- A hint's moves are the start of a way to win, up to its first breath.
 - A hint finds that it can't be done exactly when no moves, however many, could win.
 - Its undo count is the fewest after which the lake can be won, and there's always such a count.
 
@@ -60,23 +62,24 @@ Proved of what's shown:
 - A look, and every line that changes the game, is answered with the drawing and the status of the
   game as it then is.
 - The status line has the true breaths left, breaths given and water left.
+- A win is shown with the morning's ending exactly when every lake is glazed.
 - The drawing is laid out with every square and the dragon in their places, and nothing cut off.
   That proof stops before the layout becomes text and color codes.
 
-A single move is proved never to crash or hang. The other proofs are about the answer that's given,
-so it's only tested that a hint or a reply always comes.
+Working out the reply to any line, even a hint, is proved never to crash or hang. That leaves out
+running out of memory or stack, a lake with more water than an Int can count, and how long it takes.
 
 Checked by playing the moves through the proved rules:
 - Each lake has water, and can be finished with the breaths given. Its solution is played when the
   program is built, and a wrong one stops the build.
-- The way to win that a hint's moves are taken from is played out on every call. It's proved that
-  they're the start of that way, up to its first breath.
 
 Only tested:
+- Looking up the square at a row and a column, which the proofs share with the game.
 - Which command a line is read as, and which lines aren't understood.
 - Turning the layout into text, and which symbol and color each square has. The colored drawing is
   read back from a simulated terminal.
-- All other wording: the account of each move and refusal, a hint's sentence, the list of lakes and
-  the endings.
+- The account of each move and refusal, which is compared with the drawing that came before it.
+- All other wording: the opening, the help, a hint's sentence, the list of lakes, and what `next`
+  says when there's no other lake.
 - That no lake can be finished with fewer breaths, and that following hints to the end wins.
 - Reading input, printing replies, NO_COLOR and the exit codes.
