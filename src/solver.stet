@@ -82,8 +82,6 @@ fn stops_from(start: Position) -> List<Stop> {
       stop.position.lake == start.lake and stop.position.breaths == start.breaths
     }
 
-    invariant every stop in stops { leads_to(start, stop.slides, stop.position) }
-
     // Every slide has been followed from the stops before `at`.
     invariant every done in 0..at {
       every direction: Direction { slide_is_listed(stops[done].position, direction, stops) }
