@@ -1,22 +1,7 @@
 # Notes
 
 ## Open questions about the spec
-- **Must breaths and slides take strict turns?** The spec says that the player "alternates" them, but
-  only counts breaths. Here they come in any order, and slides are free. With strict turns, lakes 2,
-  6 to 10 and 12 couldn't be finished, and would need redrawing. If only two breaths in a row were
-  forbidden, all twelve still could.
-- **Should one key be able to lose progress?** Here `r` restarts with no undo, and `q` quits and
-  forgets the glazed lakes. They're beside the slides `e` and `w` on the keyboard, `r` could be meant
-  as "right", and the help lists neither. The alternative is to require the whole words.
-- **Should `beast` and `bright` be moves?** Here both breathe east, which can be undone. The
-  alternative is to join `b` only to `n`, `e`, `s` and `w`.
-- **Can an otter hole freeze?** Here it can't. A breath blows over it, and it stops a slide as any
-  open water does. So no lake is lost by icing an otter in. If it stopped a breath too, lakes 4, 8 and
-  10 couldn't be finished.
-- **Can the dragon walk on the bank?** Here it can't, or every corner would be in reach. It starts
-  on one square of ice, and a slide stops on the last ice before the bank.
-- **How long is "a short line"?** Three squares, counting any ice and otter holes on the way. With
-  two, no lake could be finished, and with four, only half of them.
+None.
 
 ## Rules that must always hold
 1. Ice never thaws. Banks, rocks and otter holes never change.
@@ -34,13 +19,24 @@
 10. The drawing and the status line show me the true position, in color or not.
 11. What I'm told of a move or a refusal is true of the lake that I see.
 12. Every line gets a reply, and morning comes only when every lake is glazed.
+13. `r` and `q` change nothing: my position, the moves that I can take back and my glazed lakes all
+    stay.
+14. No line of a single character ends the game or loses more than one move.
 
 ## Other rules
+- Breaths and slides come in any order, and slides are free.
+- A breath reaches three squares, counting any ice and otter holes on the way.
+- An otter hole never freezes. A breath blows over it, and it stops a slide.
+- The dragon never walks on the bank. It starts on one square of ice, and a slide stops on the last
+  ice before the bank.
 - A line with a word that the game doesn't know plays none of its moves. Otherwise its moves are
   played until one is refused, and the rest are skipped.
-- Case doesn't matter. Up, right, down and left are also directions, and `u`, `r`, `h`, `q` and `?`
-  are short for undo, restart, hint, quit and help. An empty line is `look`, `exit` is `quit`, and
-  `lake` alone is `lakes`. `b` and `breath` are `breathe`, and `b` joins any direction, as in `beast`.
+- Case and surrounding spaces don't matter. Up, right, down and left are also directions, and `u`,
+  `h` and `?` are short for undo, hint and help. An empty line is `look`, `exit` is `quit`, and
+  `lake` alone is `lakes`.
+- `b` and `breath` are `breathe`. `b` joins any direction word, so `beast` and `bright` breathe east.
+- Restarting and quitting take a whole word. A line that is only `r` or `q` is answered with one
+  line, which names the word to type. Among other words, they're words that the game doesn't know.
 - Undo and hints are free and unlimited. Asking to undo more moves than were made undoes none.
   Restarting or changing lakes forgets the moves, and can't be undone.
 - The game says when the breaths have run out, but only a hint reveals an earlier dead end.
