@@ -19,6 +19,9 @@ pub type Command =
 
 pub type BadNumber = undo_count | lake
 
+// These can't be undone, so a first letter isn't enough: it may be a stray key.
+pub type NeedsWholeWord = restart | quit
+
 // A line is read whole, so a typing mistake anywhere in it plays none of its moves.
 pub fn parse(line: Str) -> Command {
   text = line.lower_ascii()
@@ -26,13 +29,15 @@ pub fn parse(line: Str) -> Command {
     [] | ["look"] => :look
     ["undo" | "u"] => :undo(1)
     ["undo" | "u", count] => :undo(parse_count(count) else fail BadNumber.undo_count)
-    ["restart" | "r"] => :restart
+    ["restart"] => :restart
+    ["r"] => fail NeedsWholeWord.restart
     ["hint" | "h"] => :hint
     ["next"] => :next_lake
     ["lakes" | "lake"] => :list_lakes
     ["lake", number] => :go_to_lake(parse_lake(number) else fail BadNumber.lake)
     ["help" | "?"] => :help
-    ["quit" | "q" | "exit"] => :quit
+    ["quit" | "exit"] => :quit
+    ["q"] => fail NeedsWholeWord.quit
     else => :moves(notation.parse_moves(text))
   }
 }

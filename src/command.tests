@@ -6,7 +6,6 @@ test parse {
   "undo"    => :undo(1)
   "u 3"     => :undo(3)
   "restart" => :restart
-  "r"       => :restart
   "hint"    => :hint
   "h"       => :hint
   "next"    => :next_lake
@@ -15,8 +14,13 @@ test parse {
   "lake 1"  => :go_to_lake(1)
   "help"    => :help
   "?"       => :help
-  "q"       => :quit
+  "quit"    => :quit
   "exit"    => :quit
+}
+
+test "restart and quit take a whole word" {
+  expect parse(each("r", "  R  ")) fails NeedsWholeWord.restart
+  expect parse(each("q", "\tQ")) fails NeedsWholeWord.quit
 }
 
 table spellings(direction: Direction) -> Str {

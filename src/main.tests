@@ -2,6 +2,7 @@
 import extra/tui
 import server/scenarios { becomes_true, run_command, start_command }
 import ./notation
+import ./words
 
 fn with_game(scene: fn()) { scenarios.run(main, autostart: false, scene) }
 
@@ -36,6 +37,40 @@ test "one session answers every line in order, and none after quit" with scenari
   with_game(() => {
     result = run_command("2", input: "{lines.join("\n")}\nlook\n")
     expect result.stdout == expected and result.exit_code == 0
+  })
+}
+
+// All that the game prints for this input, starting on the first lake.
+fn transcript(input: Str) -> Text {
+  result = run_command("", input: input)
+  expect result.exit_code == 0 and result.stderr == ""
+  result.stdout
+}
+
+const after_r = "To begin this lake again, type the whole word: restart\n\n"
+const after_q = "To stop playing, type the whole word: quit\n\n"
+
+// The stray lines have to add just `added` to the output, and leave all the rest as it would be.
+fn expect_only_adds(before: Str, stray: Str, after: Str, added: Str) {
+  head = transcript(before)
+  tail = transcript(before + after)[head.size..]
+  expect transcript("{before}{stray}{after}") == "{head}{added}{tail}"
+}
+
+test "play goes on after a stray r or q, as if it hadn't been typed" with scenarios {
+  with_game(() => {
+    expect_only_adds("be e bs\n", "r\n", "undo\n", after_r)
+    expect_only_adds("be e bs s bw\nnext\n", "q\n", "lakes\n", after_q)
+    expect_only_adds("lake 2\nbe e\n", "  R  \n\tQ\n", "look\n", after_r + after_q)
+    expect_only_adds("be e bs s bw\n", "r\nq\n", "look\nquit\nlook\n", after_r + after_q)
+  })
+}
+
+test "h, u, ? and exit stand for their commands" with scenarios {
+  with_game(() => {
+    short = transcript("h\nbeast e\nu\n?\nRESTART\nu\nexit\nlook\n")
+    expect short == transcript("hint\nbe e\nundo\nhelp\nrestart\nundo\nquit\n")
+    expect short.ends_with("There's no move to take back.\n\n{words.goodbye}\n\n")
   })
 }
 

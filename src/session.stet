@@ -1,6 +1,6 @@
 // The conversation with the player: a line comes in, and a reply goes out.
 import colors { ColorSupport }
-import ./command { BadNumber, Count }
+import ./command { BadNumber, Count, NeedsWholeWord }
 import ./game { Game }
 import ./hint
 import ./notation { NotationError }
@@ -108,6 +108,7 @@ pub fn Session.reply(edit self, line: Str) -> Text {
     return match e {
       NotationError(error) => words.not_understood(error)
       BadNumber(kind) => words.bad_number(kind)
+      NeedsWholeWord(word) => words.ask_for_whole_word(word)
     }
   }
 

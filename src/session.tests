@@ -77,6 +77,34 @@ test "restart begins the same lake afresh" {
   expect last_reply(2, ["be e", "restart", "undo"]) == "There's no move to take back."
 }
 
+test "r and q only ask for the whole word, before a win or after it" {
+  var session = Session.new(1)
+  for line in ["look", "be e bs", "s bw", "next", "be e"] {
+    _ = session.reply(line)
+    before = copy session
+    for key in ["r", "  R  "] {
+      expect session.reply(key) == "To begin this lake again, type the whole word: restart"
+    }
+
+    for key in ["q", "\tQ"] {
+      expect session.reply(key) == "To stop playing, type the whole word: quit"
+    }
+
+    expect session == before
+  }
+}
+
+test "among other words, r and q are like any unknown word" {
+  puzzled = "The dragon tilts its head. Type help to see the words that it knows."
+  expect last_reply(1, [each("be r", "q q", "r e")]) == puzzled
+  expect last_reply(1, ["breathe r"]) == "Which way? Add north, east, south or west."
+  expect last_reply(1, ["undo r"])
+    == "How many moves? Type undo, or undo and a number, as in: undo 3"
+  expect last_reply(1, ["lake q"]) == "The lakes are numbered from 1 to 12."
+  expect last_reply(1, ["be r", "q q", "breathe r", "undo r", "lake q", "look"])
+    == last_reply(1, ["look"])
+}
+
 fn solution_of(lake: Number) -> Text { notation.write_moves(puzzles.numbered(lake).solution) }
 
 test "the list marks the lakes that were won, and the one in play" {

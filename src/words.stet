@@ -1,5 +1,5 @@
 // What the game says.
-import ./command { BadNumber }
+import ./command { BadNumber, NeedsWholeWord }
 import ./game { Game }
 import ./hint { Hint }
 import ./lake { Square }
@@ -141,6 +141,11 @@ pub fn bad_number(kind: BadNumber) -> Text {
     :undo_count => "How many moves? Type undo, or undo and a number, as in: undo 3"
     :lake => "The lakes are numbered from 1 to {puzzles.all.size}."
   }
+}
+
+pub table ask_for_whole_word(word: NeedsWholeWord) -> Str {
+  :restart => "To begin this lake again, type the whole word: restart"
+  :quit    => "To stop playing, type the whole word: quit"
 }
 
 pub table not_understood(error: NotationError) -> Str {
