@@ -29,6 +29,8 @@ out of reach. Freeze everything but the otter holes, with the breaths that you'r
 | `next`, `lakes`, `lake 6` | choose a lake |
 | `look`, `help`, `quit` | see the lake, see the rules, stop |
 
+`restart` and `quit` can't be undone, so they take the whole word. A lone `r` or `q` only says so.
+
 The lakes are in src/puzzles.stet, beside their solutions, so don't look if you mean to play.
 
 ## What's proved, checked and tested
@@ -58,6 +60,11 @@ Proved of the session, for whatever command a line is read as:
 - A hint, a look, the list, help and a line that isn't understood change nothing.
 - A lake is marked glazed when it's won and never before, and stays marked.
 
+Proved of a stray key, from the line's text, in any game:
+- A line that is only `r` or `q`, in either case and with any spaces around it, changes nothing. Your
+  position, the moves that you can take back and your glazed lakes all stay, and play goes on.
+- No line of a single character ends the game, changes lakes or loses more than the last move.
+
 Proved of what's shown:
 - A look, and every line that changes the game, is answered with the drawing and the status of the
   game as it then is.
@@ -75,11 +82,12 @@ Checked by playing the moves through the proved rules:
 
 Only tested:
 - Looking up the square at a row and a column, which the proofs share with the game.
-- Which command a line is read as, and which lines aren't understood.
+- Which command a line is read as, and which lines aren't understood, beyond what's proved of a
+  stray key.
 - Turning the layout into text, and which symbol and color each square has. The colored drawing is
   read back from a simulated terminal.
 - The account of each move and refusal, which is compared with the drawing that came before it.
-- All other wording: the opening, the help, a hint's sentence, the list of lakes, and what `next`
-  says when there's no other lake.
+- All other wording: the opening, the help, a hint's sentence, the list of lakes, the replies to `r`
+  and `q`, and what `next` says when there's no other lake.
 - That no lake can be finished with fewer breaths, and that following hints to the end wins.
 - Reading input, printing replies, NO_COLOR and the exit codes.

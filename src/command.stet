@@ -24,6 +24,16 @@ pub type NeedsWholeWord = restart | quit
 
 // A line is read whole, so a typing mistake anywhere in it plays none of its moves.
 pub fn parse(line: Str) -> Command {
+  // A lone r or q, in either case and with any spaces around it, is refused as too short.
+  spec typed = line.lower_ascii().words().list()
+  claim (fails NeedsWholeWord.restart) == (typed is ["r"])
+  claim (fails NeedsWholeWord.quit) == (typed is ["q"])
+
+  // One character can't quit, restart, change lakes or undo more than a move.
+  claim if line.char_count() == 1 and succeeds {
+    result is :moves(_) | :undo(1) | :hint | :look | :help
+  }
+
   text = line.lower_ascii()
   match text.words().list() {
     [] | ["look"] => :look

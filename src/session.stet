@@ -54,7 +54,8 @@ spec fn is_next(from: Number, to: Number, glazed: Set<Number>) -> Bool {
   }
 }
 
-// These claims start from what `command.parse` makes of the line, which is only tested.
+// Most of these claims start from what `command.parse` makes of the line. That's only tested, apart
+// from what it claims of a single character.
 pub fn Session.reply(edit self, line: Str) -> Text {
   spec was = old @game
 
@@ -103,6 +104,17 @@ pub fn Session.reply(edit self, line: Str) -> Text {
 
   // Only quit ends the session.
   claim if command.parse(line) returns asked { @has_quit == (old @has_quit or asked is :quit) }
+
+  // A lone r or q changes nothing.
+  claim if line.lower_ascii().words().list() is ["r" | "q"] { identical(self, old self) }
+
+  // No line of a single character ends the game or loses more than one move.
+  claim if line.char_count() == 1 {
+    @has_quit == old @has_quit
+      and @game.number == was.number
+      and @game.history().size >= was.past.size
+      and @game.history()[..was.past.size] == was.past
+  }
 
   asked = command.parse(line) catch e {
     return match e {
