@@ -66,6 +66,18 @@ test "play goes on after a stray r or q, as if it hadn't been typed" with scenar
   })
 }
 
+test "no line of one character ends the game or loses more than one move" with scenarios {
+  keys = List.filled_by(128, code => Char(u8(code))) + "éｒｑ\u{a0}\u{feff}🐉".char_list()
+  with_game(() => {
+    for key in keys {
+      // Whatever the key does, two of the three moves are still there, and lake 1 is glazed.
+      output = transcript("be e bs s bw\nnext\nbe e bn\n{key}\nundo 2\nlakes\n")
+      expect output.contains("Took back 2 moves.")
+      expect output.contains("Horseshoe Creek   3 breaths  glazed\n>  2  The Crossing")
+    }
+  })
+}
+
 test "h, u, ? and exit stand for their commands" with scenarios {
   with_game(() => {
     short = transcript("h\nbeast e\nu\n?\nRESTART\nu\nexit\nlook\n")

@@ -173,7 +173,7 @@ test "help repeats the rules, and a bad number is explained for its own command"
   expect last_reply(1, ["lake 13"]) == "The lakes are numbered from 1 to 12."
 }
 
-type Typed = move(Move) | undo(u8) | restart | hint | next | lake(u8) | lakes | help
+type Typed = move(Move) | undo(u8) | restart | hint | next | lake(u8) | lakes | help | r | q
 
 fn Typed.line(self) -> Text {
   match self {
@@ -197,7 +197,18 @@ test "any run of commands is understood, and every reply fits 80 columns" (lines
 type Model { lake: Number, positions: List<Position>, won: List<Number> = [] }
 
 // Random moves seldom win, so `solve` types a lake's solution, less a few moves at its end.
-type Step = moves(Moves) | solve(Few) | undo(Few) | restart | next | lake(Number) | hint | typo
+type Step =
+  | moves(Moves)
+  | solve(Few)
+  | undo(Few)
+  | restart
+  | next
+  | lake(Number)
+  | hint
+  | typo
+  | r
+  | q
+
 type Moves = List<Move> where 1 <= it.size <= 6
 type Few = Int where 0 <= it <= 2
 type Steps = List<Step> where it.size <= 20
@@ -241,7 +252,7 @@ fn Model.act(edit self, step: Step) -> Text {
       others = numbers[@lake..] + numbers[..@lake - 1]
       if others.find_where(lake => not @won.has(lake)) is some(at) { @begin(others[at]) }
     }
-    :hint | :typo => {}
+    :hint | :typo | :r | :q => {}
   }
 
   "{step}"
@@ -276,6 +287,7 @@ test "what the player sees agrees with a plain model" (first: Number, steps: Ste
   for step in steps {
     before = copy model
     reply = session.reply(model.act(step))
+    expect not session.has_quit
     if model != before { model.expect_shown_in(reply) }
 
     look = session.reply("look")
