@@ -23,7 +23,7 @@ pub type BadNumber = undo_count | lake
 pub type NeedsWholeWord = restart | quit
 
 // A line is read whole, so a typing mistake anywhere in it plays none of its moves.
-pub fn parse(line: Str) -> Command {
+pub fn parse(line: Str, lake_count: Number) -> Command {
   // A lone r or q, in either case and with any spaces around it, is refused as too short.
   spec typed = line.lower_ascii().words().list()
   claim (fails NeedsWholeWord.restart) == (typed is ["r"])
@@ -33,6 +33,8 @@ pub fn parse(line: Str) -> Command {
   claim if line.char_count() == 1 and succeeds {
     result is :moves(_) | :undo(1) | :hint | :look | :help
   }
+
+  claim if succeeds and result is :go_to_lake(number) { number <= lake_count }
 
   text = line.lower_ascii()
   match text.words().list() {
@@ -44,7 +46,7 @@ pub fn parse(line: Str) -> Command {
     ["hint" | "h"] => :hint
     ["next"] => :next_lake
     ["lakes" | "lake"] => :list_lakes
-    ["lake", number] => :go_to_lake(parse_lake(number) else fail BadNumber.lake)
+    ["lake", number] => :go_to_lake(parse_lake(number, lake_count) else fail BadNumber.lake)
     ["help" | "?"] => :help
     ["quit" | "exit"] => :quit
     ["q"] => fail NeedsWholeWord.quit
@@ -54,13 +56,18 @@ pub fn parse(line: Str) -> Command {
 
 fn parse_count(word: Str) -> Count? { Count.of(try word.to_int()) }
 
-fn parse_lake(word: Str) -> Number? { Number.of(try word.to_int()) }
+fn parse_lake(word: Str, lake_count: Number) -> Number? {
+  number = try word.to_int()
+  if 1 <= number <= lake_count { number } else { none }
+}
 
-expect parse("  ") == :look
-expect parse(" QUIT ") == :quit
-expect parse("Breathe East e") == :moves([:breathe(:east), :slide(:east)])
-expect parse("be quit") fails :unknown_word
-expect parse("u") == :undo(1) and parse("undo 12") == :undo(12)
-expect parse("undo {each("0", "-1", "all", "99999999999999999999")}") fails :undo_count
-expect parse("lake 12") == :go_to_lake(12)
-expect parse("lake {each("0", "13", "pond")}") fails :lake
+expect parse("  ", 12) == :look
+expect parse(" QUIT ", 12) == :quit
+expect parse("Breathe East e", 12) == :moves([:breathe(:east), :slide(:east)])
+expect parse("be quit", 12) fails :unknown_word
+expect parse("u", 12) == :undo(1) and parse("undo 12", 12) == :undo(12)
+expect parse("undo {each("0", "-1", "all", "99999999999999999999")}", 12) fails :undo_count
+expect parse("lake 12", 12) == :go_to_lake(12)
+expect parse("lake {each("0", "13", "pond")}", 12) fails :lake
+expect parse("lake 99", 99) == :go_to_lake(99)
+expect parse("lake 2", 1) fails :lake

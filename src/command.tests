@@ -1,6 +1,8 @@
 import ./lake { Direction }
 
-test parse {
+fn parse_for_twelve(line: Str) -> Command { parse(line, 12) }
+
+test parse_for_twelve {
   ""        => :look
   "look"    => :look
   "undo"    => :undo(1)
@@ -19,8 +21,8 @@ test parse {
 }
 
 test "restart and quit take a whole word" {
-  expect parse(each("r", "  R  ")) fails NeedsWholeWord.restart
-  expect parse(each("q", "\tQ")) fails NeedsWholeWord.quit
+  expect parse(each("r", "  R  "), 12) fails NeedsWholeWord.restart
+  expect parse(each("q", "\tQ"), 12) fails NeedsWholeWord.quit
 }
 
 table spellings(direction: Direction) -> Str {
@@ -36,8 +38,8 @@ test "every way to write a move means that move, in either case" {
     slides = "{word} slide {word}"
     breaths = "b{word} b {word} breath {word} breathe\t{word}"
     expected = List.filled(2, Move.slide(direction)) + List.filled(4, Move.breathe(direction))
-    expect parse("{slides} {breaths}") == :moves(expected)
-    expect parse("{slides} {breaths}".upper_ascii()) == :moves(expected)
+    expect parse("{slides} {breaths}", 12) == :moves(expected)
+    expect parse("{slides} {breaths}".upper_ascii(), 12) == :moves(expected)
   }
 }
 
@@ -45,7 +47,7 @@ test "every way to write a move means that move, in either case" {
 test "a stray word spoils the whole line, wherever it is" {
   line = each("be e", "restart", "r", "next", "lake 2", "undo 2", "hint", "quit")
   stray = each("x", "bb", "restart", "é")
-  expect parse("{stray} {line}") fails
-  expect parse("{line} {stray}") fails
-  expect parse("{line} {stray} e") fails
+  expect parse("{stray} {line}", 12) fails
+  expect parse("{line} {stray}", 12) fails
+  expect parse("{line} {stray} e", 12) fails
 }

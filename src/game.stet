@@ -4,11 +4,12 @@ import ./puzzles { Number, Puzzle }
 
 pub type Game {
   pub readonly number: Number,
+  pub readonly puzzle: Puzzle,
   pub readonly position: Position,
   pub readonly past: List<Position> = [],  // The position before each move, oldest first.
 }
   // A game begins at its lake's own start, and each position is one allowed move from the last.
-  claim (@past.first() else @position) == puzzles.numbered(@number).start
+  claim (@past.first() else @position) == @puzzle.start
   claim every at, earlier in @past { is_one_move(earlier, @past.get(at + 1) else @position) }
 
 spec fn is_one_move(from: Position, to: Position) -> Bool {
@@ -19,17 +20,18 @@ spec fn is_one_move(from: Position, to: Position) -> Bool {
 pub spec fn Game.history(self) -> [Position] { @past + [@position] }
 
 // Whether this is that lake with its own squares, dragon and breaths, and no move to take back.
-pub spec fn Game.is_start_of(self, number: Number) -> Bool {
-  @number == number and @position == puzzles.all[number - 1].start and @past.is_empty()
+pub spec fn Game.is_start_of(self, lakes: [Puzzle], number: Number) -> Bool {
+  puzzle = lakes.get(number - 1) else return false
+  @number == number and @puzzle == puzzle and @position == puzzle.start and @past.is_empty()
 }
 
-pub fn Game.new(number: Number) -> Game {
-  claim result.is_start_of(number)
+pub fn Game.new(lakes: [Puzzle], number: Number) -> Game {
+  require number <= lakes.size
+  claim result.is_start_of(lakes, number)
 
-  Game { number, position: puzzles.numbered(number).start }
+  puzzle = lakes[number - 1]
+  Game { number, puzzle, position: puzzle.start }
 }
-
-pub fn Game.puzzle(self) -> read Puzzle { puzzles.numbered(@number) }
 
 pub fn Game.play(edit self, move: Move) {
   claim succeeds == ((old @position).after(move) returns _)

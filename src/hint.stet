@@ -52,7 +52,7 @@ pub fn for_game(game: Game) -> Hint {
   }
 
   // This is never reached, since the game began at a start that has a solution.
-  prove false by { puzzles.can_be_finished(game.number) }
+  prove false by { puzzles.can_be_finished(game.puzzle) }
   panic("every lake can be finished from its start")
 }
 

@@ -1,10 +1,10 @@
 import ./lake { Direction }
 import ./notation
 import ./plain_search { can_be_won }
-import ./puzzles { Number }
+import ./twelve { BuiltIn }
 
-fn game_after(lake: Number, moves: Str) -> Game {
-  var game = Game.new(lake)
+fn game_after(lake: BuiltIn, moves: Str) -> Game {
+  var game = Game.new(puzzles.all, lake)
   for move in notation.parse_moves(moves) { game.play(move) }
   game
 }
@@ -19,12 +19,12 @@ test "a hint goes back to just before the dragon left a stop whose brake was gon
 }
 
 test "after any play, hints finish the lake with one undo at most" (
-  lake: Number,
+  lake: BuiltIn,
   moves: List<Move>,
 ) {
   set_time_limit(120s)
 
-  var game = Game.new(lake)
+  var game = Game.new(puzzles.all, lake)
   for move in moves {
     game.play(move) catch _ {}
   }
@@ -40,18 +40,18 @@ test "after any play, hints finish the lake with one undo at most" (
 }
 
 // Follows a lake's solution for `count` moves, and then breathes and slides the given way.
-fn game_astray(lake: Number, count: Int, direction: Direction) -> Game {
-  var game = Game.new(lake)
-  for move in puzzles.numbered(lake).solution[..count] { game.play(move) }
+fn game_astray(lake: BuiltIn, count: Int, direction: Direction) -> Game {
+  var game = Game.new(puzzles.all, lake)
+  for move in twelve.numbered(lake).solution[..count] { game.play(move) }
   game.play(:breathe(direction))
   game.play(:slide(direction)) catch _ {}
   game
 }
 
 test "after any wrong turn on any lake, a hint goes back as far as a plain search does" {
-  lake: Number = each(1..=puzzles.all.size)
+  lake: BuiltIn = each(1..=puzzles.all.size)
   var dead_ends = 0
-  for count in 0..puzzles.numbered(lake).solution.size {
+  for count in 0..twelve.numbered(lake).solution.size {
     for direction in Direction.all {
       game = game_astray(lake, count, direction) catch _ { continue }
       if for_game(game) is :undo(moves_back) {

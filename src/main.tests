@@ -31,7 +31,7 @@ test "each line is answered before the next is typed, and quit ends the game" wi
 
 test "one session answers every line in order, and none after quit" with scenarios {
   lines = ["be e be e", "hint", "oops", "", "undo", "bn bs", "lakes", "next", "restart", "quit"]
-  var session = Session.new(2), expected = "{session.opening()}\n\n"
+  var session = Session.new(puzzles.all, 2), expected = "{session.opening()}\n\n"
   expect expected.ends_with("{session.reply("look")}\n\n")
   for line in lines { expected.add("{session.reply(line)}\n\n") }
   with_game(() => {

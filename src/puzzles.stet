@@ -14,7 +14,7 @@ pub type Puzzle {
   claim not @start.is_won()
 
 // This runs when `all` is computed, so a lake with a wrong solution stops the build.
-fn puzzle(name: Str, intro: Str, breaths: Size, solution: Str, picture: Str) -> Puzzle {
+pub fn puzzle(name: Str, intro: Str, breaths: Size, solution: Str, picture: Str) -> Puzzle {
   start = Position.from_picture(picture, breaths) catch _ { panic("a lake's picture is wrong") }
   moves = notation.parse_moves(solution) catch _ { panic("a lake's solution is misspelled") }
   if start.is_won() { panic("a lake has no water") }
@@ -22,15 +22,17 @@ fn puzzle(name: Str, intro: Str, breaths: Size, solution: Str, picture: Str) -> 
   Puzzle { name, intro, start, solution: moves }
 }
 
+pub const max_lakes = 99
+
+// The lakes of one session: the twelve in `all`, or the player's own.
+pub type Lakes = List<Puzzle> where 1 <= it.size <= max_lakes
+
 // A lake's number as the player sees it.
-pub type Number = Int where 1 <= it <= all.size
+pub type Number = Int where 1 <= it <= max_lakes
 
-pub fn numbered(number: Number) -> read Puzzle { all[number - 1] }
+pub proof fn can_be_finished(entry: Puzzle) {
+  claim not entry.start.is_lost()
 
-pub proof fn can_be_finished(number: Number) {
-  claim not numbered(number).start.is_lost()
-
-  entry = numbered(number)
   prove entry.start.is_won_by(entry.solution)
 }
 

@@ -6,15 +6,21 @@ import ./hint
 import ./notation { NotationError }
 import ./picture
 import ./position { Move, Position }
-import ./puzzles { Number }
+import ./puzzles { Lakes, Number }
 import ./words
 
 pub type Session {
+  lakes: Lakes,
   game: Game,
   palette: ColorSupport,
   glazed: Set<Number> = Set(),  // The lakes that have been won since the program started.
   pub readonly has_quit: Bool = false,
 }
+  // The game is on one of these lakes, under its own number, and only they are ever marked.
+  claim @game.number <= @lakes.size and @game.puzzle == @lakes[@game.number - 1]
+  claim every lake in @glazed { lake <= @lakes.size }
+  claim every pub method { @lakes == old @lakes }
+
   // A win is never left unmarked, even one that an undo could bring back.
   claim if @game.position.is_won() or any earlier in @game.past { earlier.is_won() } {
     @glazed.has(@game.number)
@@ -28,10 +34,16 @@ pub type Session {
     }
   }
 
-pub fn Session.new(first_lake: Number, palette: ColorSupport = :plain) -> Session {
-  claim result.game.is_start_of(first_lake) and result.glazed.is_empty() and not result.has_quit
+pub fn Session.new(
+  take lakes: Lakes,
+  first_lake: Number,
+  palette: ColorSupport = :plain,
+) -> Session {
+  require first_lake <= lakes.size
+  claim result.lakes == lakes and result.game.is_start_of(lakes, first_lake)
+  claim result.glazed.is_empty() and not result.has_quit
 
-  Session { game: Game.new(first_lake), palette }
+  Session { game: Game.new(lakes, first_lake), lakes, palette }
 }
 
 pub fn Session.opening(self) -> Text { "{words.welcome}\n\n{words.help}\n\n{@overview()}" }
@@ -47,8 +59,8 @@ spec fn trail(from: Position, moves: [Move]) -> [Position] {
 
 // Whether `to` is the first lake after `from` that isn't glazed, going on from the last to the
 // first.
-spec fn is_next(from: Number, to: Number, glazed: Set<Number>) -> Bool {
-  to != from and not glazed.has(to) and every lake: Number {
+spec fn is_next(from: Number, to: Number, last: Number, glazed: Set<Number>) -> Bool {
+  to != from and not glazed.has(to) and every lake in 1..=last {
     is_passed = if from < to { from < lake < to } else { lake > from or lake < to }
     if is_passed { glazed.has(lake) }
   }
@@ -58,24 +70,25 @@ spec fn is_next(from: Number, to: Number, glazed: Set<Number>) -> Bool {
 // from what it claims of a single character.
 pub fn Session.reply(edit self, line: Str) -> Text {
   spec was = old @game
+  spec last = (old @lakes).size
 
   // Every line gets a reply.
   claim never panics except ["deep recursion", prelude.Slice.sum]
   claim terminates
 
   // A mistyped line changes nothing, and nor does asking for a hint, a look, the list or help.
-  claim if command.parse(line) fails { identical(self, old self) }
-  claim if command.parse(line) returns :hint | :look | :list_lakes | :help {
+  claim if command.parse(line, last) fails { identical(self, old self) }
+  claim if command.parse(line, last) returns :hint | :look | :list_lakes | :help {
     identical(self, old self)
   }
 
   // A line's moves are played in order up to the first refusal, and each can be taken back.
-  claim if command.parse(line) returns :moves(moves) {
+  claim if command.parse(line, last) returns :moves(moves) {
     @game.number == was.number and @game.history() == was.past + trail(was.position, moves)
   }
 
   // Undo takes back just that many moves, or none if there aren't that many.
-  claim if command.parse(line) returns :undo(count) {
+  claim if command.parse(line, last) returns :undo(count) {
     if count <= was.past.size {
       @game.number == was.number and @game.history() == was.past[..=was.past.size - count]
     } else {
@@ -84,26 +97,30 @@ pub fn Session.reply(edit self, line: Str) -> Text {
   }
 
   // Restarting or choosing a lake gives that lake's own start and breaths.
-  claim if command.parse(line) returns :restart { @game.is_start_of(was.number) }
-  claim if command.parse(line) returns :go_to_lake(number) { @game.is_start_of(number) }
+  claim if command.parse(line, last) returns :restart { @game.is_start_of(@lakes, was.number) }
+  claim if command.parse(line, last) returns :go_to_lake(number) {
+    @game.is_start_of(@lakes, number)
+  }
 
   // Next starts the nearest other lake that isn't glazed. If there's none, it changes nothing.
-  claim if command.parse(line) returns :next_lake {
-    if every lake: Number { lake == was.number or @glazed.has(lake) } {
+  claim if command.parse(line, last) returns :next_lake {
+    if every lake in 1..=last { lake == was.number or @glazed.has(lake) } {
       identical(self, old self)
     } else {
-      @game.is_start_of(@game.number) and is_next(was.number, @game.number, @glazed)
+      @game.is_start_of(@lakes, @game.number) and is_next(was.number, @game.number, last, @glazed)
     }
   }
 
   // A look shows the game as it now is, and so does every line that changes it.
-  claim if command.parse(line) returns :look or @game != was { result.ends_with(@view()) }
+  claim if command.parse(line, last) returns :look or @game != was { result.ends_with(@view()) }
 
   // A hint is about the game as it now is.
-  claim if command.parse(line) returns :hint { result == words.advice(hint.for_game(@game)) }
+  claim if command.parse(line, last) returns :hint { result == words.advice(hint.for_game(@game)) }
 
   // Only quit ends the session.
-  claim if command.parse(line) returns asked { @has_quit == (old @has_quit or asked is :quit) }
+  claim if command.parse(line, last) returns asked {
+    @has_quit == (old @has_quit or asked is :quit)
+  }
 
   // A lone r or q changes nothing.
   claim if line.lower_ascii().words().list() is ["r" | "q"] { identical(self, old self) }
@@ -116,10 +133,10 @@ pub fn Session.reply(edit self, line: Str) -> Text {
       and @game.history()[..was.past.size] == was.past
   }
 
-  asked = command.parse(line) catch e {
+  asked = command.parse(line, @lakes.size) catch e {
     return match e {
       NotationError(error) => words.not_understood(error)
-      BadNumber(kind) => words.bad_number(kind)
+      BadNumber(kind) => words.bad_number(kind, @lakes.size)
       NeedsWholeWord(word) => words.ask_for_whole_word(word)
     }
   }
@@ -131,7 +148,7 @@ pub fn Session.reply(edit self, line: Str) -> Text {
     :hint => words.advice(hint.for_game(@game))
     :next_lake => @begin_next()
     :go_to_lake(number) => @begin(number)
-    :list_lakes => words.lake_list(@game.number, @glazed)
+    :list_lakes => words.lake_list(@lakes, @game.number, @glazed)
     :look => @overview()
     :help => words.help
     :quit => {
@@ -175,20 +192,20 @@ fn Session.undo(edit self, count: Count) -> Text {
 }
 
 fn Session.begin(edit self, lake: Number) -> Text {
-  @game = Game.new(lake)
+  @game = Game.new(@lakes, lake)
   @overview()
 }
 
 // Goes on to the next lake that isn't glazed, coming round to any that were passed over.
 fn Session.begin_next(edit self) -> Text {
-  for step in 1..puzzles.all.size {
-    invariant every passed: Number {
-      if 0 < passed - @game.number < step or passed + puzzles.all.size - @game.number < step {
+  for step in 1..@lakes.size {
+    invariant every passed in 1..=@lakes.size {
+      if 0 < passed - @game.number < step or passed + @lakes.size - @game.number < step {
         @glazed.has(passed)
       }
     }
 
-    lake = (@game.number - 1 + step) % puzzles.all.size + 1
+    lake = (@game.number - 1 + step) % @lakes.size + 1
     if not @glazed.has(lake) { return @begin(lake) }
   }
 
@@ -196,17 +213,17 @@ fn Session.begin_next(edit self) -> Text {
 }
 
 fn Session.is_all_glazed(self) -> Bool {
-  claim result == every lake: Number { @glazed.has(lake) }
+  claim result == every lake in 1..=@lakes.size { @glazed.has(lake) }
 
-  proof pigeonhole_in_range(@glazed.keys(), lake => lake, 1, puzzles.all.size + 1)
-  proof if every lake: Number { @glazed.has(lake) } {
-    pigeonhole(range_list(1, puzzles.all.size + 1), lake => lake, @glazed.keys())
+  proof pigeonhole_in_range(@glazed.keys(), lake => lake, 1, @lakes.size + 1)
+  proof if every lake in 1..=@lakes.size { @glazed.has(lake) } {
+    pigeonhole(range_list(1, @lakes.size + 1), lake => lake, @glazed.keys())
   }
 
-  @glazed.size == puzzles.all.size
+  @glazed.size == @lakes.size
 }
 
-fn Session.overview(self) -> Text { @with_lake(words.heading(@game)) }
+fn Session.overview(self) -> Text { @with_lake(words.heading(@game, @lakes.size)) }
 
 fn Session.with_lake(self, message: Str) -> Text {
   claim result.ends_with(@view())
@@ -222,7 +239,7 @@ fn Session.view(self) -> Text {
 
   // Morning follows them exactly when this lake is won and no other is left.
   claim (result == "{shown}\n\n{words.morning}")
-    == (@game.position.is_won() and every lake: Number { @glazed.has(lake) })
+    == (@game.position.is_won() and every lake in 1..=@lakes.size { @glazed.has(lake) })
 
   drawing = picture.draw(@game.position.lake, @game.position.dragon, @palette)
   var view = "{drawing}\n\n{words.status(@game)}"

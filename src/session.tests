@@ -1,9 +1,10 @@
 import ./lake { Spot }
 import ./notation
+import ./twelve { BuiltIn }
 
 // Returns the reply to the last of these lines.
-fn last_reply(lake: Number, lines: [Str]) -> Text {
-  var session = Session.new(lake), reply = ""
+fn last_reply(lake: BuiltIn, lines: [Str]) -> Text {
+  var session = Session.new(puzzles.all, lake), reply = ""
   for line in lines { reply = session.reply(line) }
   reply
 }
@@ -78,7 +79,7 @@ test "restart begins the same lake afresh" {
 }
 
 test "r and q only ask for the whole word, before a win or after it" {
-  var session = Session.new(1)
+  var session = Session.new(puzzles.all, 1)
   for line in ["look", "be e bs", "s bw", "next", "be e"] {
     _ = session.reply(line)
     before = copy session
@@ -105,7 +106,7 @@ test "among other words, r and q are like any unknown word" {
     == last_reply(1, ["look"])
 }
 
-fn solution_of(lake: Number) -> Text { notation.write_moves(puzzles.numbered(lake).solution) }
+fn solution_of(lake: BuiltIn) -> Text { notation.write_moves(twelve.numbered(lake).solution) }
 
 test "the list marks the lakes that were won, and the one in play" {
   expect last_reply(1, ["be e bs s bw", "restart", "lake 2", "be", "lakes"]).starts_with("""
@@ -135,7 +136,7 @@ test "next passes over glazed lakes, and comes round to the first" {
 }
 
 test "morning comes only when every lake is glazed, whichever is the last" {
-  var session = Session.new(each(1..=puzzles.all.size))
+  var session = Session.new(puzzles.all, each(1..=puzzles.all.size))
   for _ in 1..puzzles.all.size {
     expect session.reply(solution_of(session.game.number)).ends_with(words.go_on)
     _ = session.reply("next")
@@ -144,6 +145,35 @@ test "morning comes only when every lake is glazed, whichever is the last" {
   expect session.reply("next") == words.last_lake
   expect session.reply(solution_of(session.game.number)).ends_with(words.morning)
   expect session.reply("next") == words.morning
+}
+
+fn puddles(count: Number) -> Lakes {
+  List.filled_by(count, index => puzzles.puzzle("Puddle {index + 1}", "", 1, "be", "D ~"))
+}
+
+test "the heading, lake N, next and morning go by the session's own lakes" {
+  count: Number = each(1, 2, 13, 99)
+  var session = Session.new(puddles(count), count)
+  expect session.reply("lake {count + 1}") == "The lakes are numbered from 1 to {count}."
+  for lake in 1..count {
+    expect session.reply("next").starts_with("Lake {lake} of {count}: Puddle {lake}\n\n  # #")
+    expect session.reply("be").ends_with(words.go_on)
+  }
+
+  expect session.reply("lake {count}").starts_with("Lake {count} of {count}: Puddle {count}\n")
+  expect session.reply("next") == words.last_lake
+  expect session.reply("be").ends_with(words.morning)
+}
+
+test "the list says 1 breath, and keeps its columns" {
+  etang = puzzles.puzzle("Étang", "", 10, "be", "D ~")
+  var session = Session.new(puddles(2) + [etang], 2)
+  for line in ["be", "next", "be"] { _ = session.reply(line) }
+  expect session.reply("lakes") == """
+       1  Puddle 1          1 breath
+       2  Puddle 2          1 breath   glazed
+    >  3  Étang            10 breaths  glazed
+    """
 }
 
 test "a hint can be typed as it's printed, and asking for one is free" {
@@ -158,9 +188,9 @@ fn Session.follow_hint(edit self) -> Text {
 }
 
 test "typing each hint as it's printed spends one breath, and wins any lake" {
-  lake: Number = each(1..=puzzles.all.size)
-  var session = Session.new(lake)
-  for left in reverse 0..puzzles.numbered(lake).start.breaths {
+  lake: BuiltIn = each(1..=puzzles.all.size)
+  var session = Session.new(puzzles.all, lake)
+  for left in reverse 0..twelve.numbered(lake).start.breaths {
     expect session.follow_hint().contains("Breaths left: {left} of")
   }
 
@@ -185,7 +215,7 @@ fn Typed.line(self) -> Text {
 }
 
 test "any run of commands is understood, and every reply fits 80 columns" (lines: List<Typed>) {
-  var session = Session.new(1)
+  var session = Session.new(puzzles.all, 1)
   for typed in lines {
     reply = session.reply(typed.line())
     expect reply != words.not_understood(:unknown_word)
@@ -194,7 +224,7 @@ test "any run of commands is understood, and every reply fits 80 columns" (lines
 }
 
 // The session again, as a plain list of positions.
-type Model { lake: Number, positions: List<Position>, won: List<Number> = [] }
+type Model { lake: BuiltIn, positions: List<Position>, won: List<BuiltIn> = [] }
 
 // Random moves seldom win, so `solve` types a lake's solution, less a few moves at its end.
 type Step =
@@ -203,7 +233,7 @@ type Step =
   | undo(Few)
   | restart
   | next
-  | lake(Number)
+  | lake(BuiltIn)
   | hint
   | typo
   | r
@@ -215,7 +245,7 @@ type Steps = List<Step> where it.size <= 20
 
 fn Model.position(self) -> read Position { @positions[@positions.size - 1] }
 
-fn Model.begin(edit self, lake: Number) {
+fn Model.begin(edit self, lake: BuiltIn) {
   @lake = lake
   @positions = [puzzles.all[lake - 1].start]
 }
@@ -281,8 +311,8 @@ fn Model.expect_shown_in(self, reply: Str) {
   expect reply.ends_with(words.morning) == (water == 0 and is_all_won)
 }
 
-test "what the player sees agrees with a plain model" (first: Number, steps: Steps) {
-  var session = Session.new(first)
+test "what the player sees agrees with a plain model" (first: BuiltIn, steps: Steps) {
+  var session = Session.new(puzzles.all, first)
   var model = Model { lake: first, positions: [puzzles.all[first - 1].start] }
   for step in steps {
     before = copy model

@@ -5,7 +5,7 @@ import ./hint { Hint }
 import ./lake { Square }
 import ./notation { NotationError }
 import ./position { Move, Position, Refusal }
-import ./puzzles { Number }
+import ./puzzles { Lakes, Number }
 
 pub const welcome = """
   THE DRAGON GLAZES THE LAKE
@@ -42,23 +42,23 @@ pub const morning = """
   are already sliding. The dragon, very proud and a little bruised, falls asleep.
   """
 
-pub fn lake_list(current: Number, glazed: Set<Number>) -> Text {
+pub fn lake_list(lakes: Lakes, current: Number, glazed: Set<Number>) -> Text {
   var lines = List<Text>()
-  for index, puzzle in puzzles.all {
+  for index, puzzle in lakes {
     number = index + 1
     pointer = if number == current { ">" } else { " " }
     breaths = "{puzzle.start.breaths}".pad_start(2)
-    mark = if glazed.has(number) { "  glazed" } else { "" }
-    lines.push(
-      "{pointer} {"{number}".pad_start(2)}  {puzzle.name.pad_end(16)} {breaths} breaths{mark}"
-    )
+    noun = if puzzle.start.breaths == 1 { "breath" } else { "breaths" }
+    ending = if glazed.has(number) { "{noun.pad_end(7)}  glazed" } else { noun }
+    lines.push("{pointer} {"{number}".pad_start(2)}  {puzzle.name.pad_end(16)} {breaths} {ending}")
   }
 
   lines.join("\n")
 }
 
-pub fn heading(game: Game) -> Text {
-  "Lake {game.number} of {puzzles.all.size}: {game.puzzle().name}\n{game.puzzle().intro}"
+pub fn heading(game: Game, lake_count: Number) -> Text {
+  title = "Lake {game.number} of {lake_count}: {game.puzzle.name}"
+  if game.puzzle.intro.is_empty() { title } else { "{title}\n{game.puzzle.intro}" }
 }
 
 pub fn status(game: Game) -> Text {
@@ -73,9 +73,9 @@ pub fn status(game: Game) -> Text {
   claim (result == true_counts) == (water > 0 and game.position.breaths > 0)
 
   position = game.position
-  counts = "Breaths left: {position.breaths} of {game.puzzle().start.breaths}. Water left: {position.lake.water_left()}."
+  counts = "Breaths left: {position.breaths} of {game.puzzle.start.breaths}. Water left: {position.lake.water_left()}."
   if position.is_won() {
-    "{counts}\n{game.puzzle().name} is glazed from bank to bank!"
+    "{counts}\n{game.puzzle.name} is glazed from bank to bank!"
   } else if position.breaths == 0 {
     "{counts}\nThe dragon is out of breath, with water still open. Type undo, restart or hint."
   } else {
@@ -136,10 +136,10 @@ pub fn advice(hint: Hint) -> Text {
   }
 }
 
-pub fn bad_number(kind: BadNumber) -> Text {
+pub fn bad_number(kind: BadNumber, lake_count: Number) -> Text {
   match kind {
     :undo_count => "How many moves? Type undo, or undo and a number, as in: undo 3"
-    :lake => "The lakes are numbered from 1 to {puzzles.all.size}."
+    :lake => "The lakes are numbered from 1 to {lake_count}."
   }
 }
 

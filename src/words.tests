@@ -1,6 +1,7 @@
 // Checks what the game says against the drawings, which are all that a player can check it by.
 import ./lake { Direction }
 import ./session { Session }
+import ./twelve { BuiltIn }
 
 // The symbols between the dragon and the edge of a reply's drawing, nearest first.
 fn symbols_ahead(reply: Str, direction: Direction) -> List<u8> {
@@ -65,9 +66,9 @@ fn Session.expect_true_account(edit self, move: Move) {
 }
 
 test "every move from every step of a solution is told truly" {
-  lake: Number = each(1..=puzzles.all.size)
-  var session = Session.new(lake)
-  for step in puzzles.numbered(lake).solution {
+  lake: BuiltIn = each(1..=puzzles.all.size)
+  var session = Session.new(puzzles.all, lake)
+  for step in twelve.numbered(lake).solution {
     session.expect_true_account(step)
     for direction in Direction.all {
       for move in [Move.slide(direction), Move.breathe(direction)] {
@@ -78,7 +79,7 @@ test "every move from every step of a solution is told truly" {
   }
 }
 
-test "any moves on any lake are told truly" (lake: Number, typed: List<Move>) {
-  var session = Session.new(lake)
+test "any moves on any lake are told truly" (lake: BuiltIn, typed: List<Move>) {
+  var session = Session.new(puzzles.all, lake)
   for move in typed { session.expect_true_account(move) }
 }
