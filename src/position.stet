@@ -14,6 +14,8 @@ pub fn Position.from_picture(text: Str, breaths: Size) -> Position {
   Position { lake, dragon, breaths }
 }
 
+pub fn Position.with_breaths(self, breaths: Size) -> Position { Position { ..copy self, breaths } }
+
 pub fn Position.is_won(self) -> Bool {
   claim result == every spot: Spot { @lake.at(spot) != :water }
 
@@ -112,6 +114,15 @@ pub spec fn Position.wins_with(self, moves: [Move]) -> Bool {
 // Whether no moves at all, however many, win from here.
 pub spec fn Position.is_lost(self) -> Bool {
   every moves: List<Move> { not @wins_with(moves) }
+}
+
+// Whether a dragon on this spot can't finish the lake with this many breaths, or with fewer.
+pub spec fn needs_more_than(lake: Lake, dragon: Spot, breaths: Int) -> Bool {
+  every position: Position {
+    if position.lake == lake and position.dragon == dragon and position.breaths <= breaths {
+      position.is_lost()
+    }
+  }
 }
 
 pub fn Position.is_won_by(self, moves: [Move]) -> Bool {

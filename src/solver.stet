@@ -1,12 +1,17 @@
 // Searches for a way to finish a lake, by the same rules that the player moves by.
 import ./lake { Direction, Lake, Spot, breath_reach }
-import ./position { Move, Position }
+import ./position { Move, Position, needs_more_than }
 
 part proofs/solver
 
+// A lake can't be won with the dragon here and this many breaths, or fewer.
+type DeadEnd { dragon: Spot, breaths: Size }
+
 // It remembers the positions that can't be won, so that searches can share their work.
-pub type Solver { hopeless: Set<Position> = Set() }
-  claim every position in @hopeless { position.is_lost() }
+pub type Solver { dead_ends: Map<Lake, List<DeadEnd>> = Map() }
+  claim every lake, ends in @dead_ends {
+    every end in ends { needs_more_than(lake, end.dragon, end.breaths) }
+  }
 
 pub fn Solver.new() -> Solver { Solver {} }
 
@@ -26,9 +31,10 @@ pub fn Solver.solve(edit self, position: Position) -> List<Move>? {
     needs_enough_breaths(position, moves)
   }
 
-  if position.is_won() { return some([]) }
-  if position.lake.water_left() > position.breaths * breath_reach { return none }
-  if @hopeless.has(position) { return none }
+  water = position.lake.water_left()
+  if water == 0 { return some([]) }
+  if water > position.breaths * breath_reach { return none }
+  if @is_dead_end(position, water) { return none }
 
   stops = stops_from(position)
   for at, stop in stops {
@@ -57,8 +63,19 @@ pub fn Solver.solve(edit self, position: Position) -> List<Move>? {
     }
   }
 
-  for stop in stops { @hopeless.add(stop.position) }
+  @dead_ends.get_or_insert(position.lake, [])
+    .append(stops.map(stop => DeadEnd { dragon: stop.position.dragon, breaths: position.breaths }))
   none
+}
+
+fn Solver.is_dead_end(self, position: Position, water: Int) -> Bool {
+  proved require water == position.lake.water_count()
+  claim if result { position.is_lost() }
+
+  // Every breath freezes something, so more than one for each square of water is no help.
+  useful = min(position.breaths, water)
+  ends = @dead_ends.get(position.lake) else return false
+  ends.any(end => end.dragon == position.dragon and end.breaths >= useful)
 }
 
 // Lists every stop that slides alone can reach, the nearest first.

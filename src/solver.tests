@@ -44,3 +44,15 @@ test "agrees with a plain search on made-up lakes" (
   position = Position.from_picture(text, breaths % 7)
   expect can_solve(position) == can_be_won(position)
 }
+
+test "what's remembered for one number of breaths doesn't mislead it for another" (
+  lake: u8,
+  tries: List<u8>,
+) {
+  start = puzzles.all[lake % 8].start
+  var solver = Solver.new()
+  for drawn in tries {
+    breaths = drawn % 24
+    expect (solver.solve(start.with_breaths(breaths)) is not none) == (breaths >= start.breaths)
+  }
+}
