@@ -4,7 +4,7 @@ import ./position { Move, Position }
 import ./solver { Solver }
 import ./puzzles
 
-pub type Hint = already_won | play(List<Move>) | undo(Int)
+pub type Hint = already_won | play(List<Move>) | undo(Int) | cannot_tell
 
 // Gives the moves up to the next breath, or else the fewest moves to take back. A hint that ended
 // on a slide could be reversed by the next one, but hints that each spend a breath reach the end.
@@ -16,8 +16,11 @@ pub fn for_game(game: Game) -> Hint {
 
   claim (result is :already_won) == game.position.is_won()
 
-  // It says that it can't be done exactly when no moves can win.
-  claim (result is :undo(_)) == game.position.is_lost()
+  // It can always tell, except on a lake whose hints have a limit.
+  claim if game.puzzle.hint_limit is none { result is not :cannot_tell }
+
+  // If it can tell, it says that it can't be done exactly when no moves can win.
+  claim if result is not :cannot_tell { (result is :undo(_)) == game.position.is_lost() }
 
   // The lake can be won after taking back that many moves, and can't after any fewer.
   claim if result is :undo(count) {
@@ -37,8 +40,9 @@ pub fn for_game(game: Game) -> Hint {
 
   if game.position.is_won() { return :already_won }
 
-  var solver = Solver.new()
-  if solver.solve(game.position) is some(moves) {
+  var solver = Solver.new(game.puzzle.hint_limit)
+  way = solver.solve(game.position) catch _ { return :cannot_tell }
+  if way is some(moves) {
     proof needs_a_breath(game.position, moves)
     breath = moves.find_where(move => move is :breathe(_)) else panic("slides freeze nothing")
     prove game.position.wins_with(moves[..breath + 1] + moves[breath + 1..])
@@ -48,7 +52,8 @@ pub fn for_game(game: Game) -> Hint {
   for index, earlier in reverse game.past {
     invariant every later in index..game.past.size { game.past[later].is_lost() }
 
-    if solver.solve(earlier) is not none { return :undo(game.past.size - index) }
+    earlier_way = solver.solve(earlier) catch _ { return :cannot_tell }
+    if earlier_way is not none { return :undo(game.past.size - index) }
   }
 
   // This is never reached, since the game began at a start that has a solution.

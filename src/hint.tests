@@ -67,3 +67,16 @@ test "after any wrong turn on any lake, a hint goes back as far as a plain searc
 
   if lake > 6 { expect dead_ends > 0 }
 }
+
+test "a hint with a limit is the same hint, or else can't tell" {
+  moves = each("", "be e", "be e be e", "be e be bn e w")
+  full = for_game(game_after(2, moves))
+  var hints = List.filled_by(40, limit => {
+    var game = Game.new([twelve.with_limit(2, limit)], 1)
+    for move in notation.parse_moves(moves) { game.play(move) }
+    for_game(game)
+  })
+
+  hints.dedup()
+  expect hints == [:cannot_tell, full]
+}

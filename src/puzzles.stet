@@ -7,11 +7,25 @@ pub type Puzzle {
   pub readonly intro: Text,
   pub readonly start: Position,
   pub readonly solution: List<Move>,
+  // How many stops a hint may try. The twelve have no limit.
+  pub readonly hint_limit: Size? = none,
 }
   // Each lake can be finished with the breaths given.
   claim @start.is_won_by(@solution)
   // None is won before it's played.
   claim not @start.is_won()
+
+pub fn Puzzle.new(
+  name: Str,
+  intro: Str,
+  take start: Position,
+  take solution: List<Move>,
+  hint_limit: Size,
+) -> Puzzle {
+  proved require start.wins_with(solution) and not start.is_won()
+
+  Puzzle { name, intro, start, solution, hint_limit }
+}
 
 // This runs when `all` is computed, so a lake with a wrong solution stops the build.
 pub fn puzzle(name: Str, intro: Str, breaths: Size, solution: Str, picture: Str) -> Puzzle {
@@ -194,3 +208,5 @@ test "every lake starts as open water, but for the square under the dragon" {
     expect not entry.start.is_won()
   }
 }
+
+expect all.all(entry => entry.hint_limit is none)

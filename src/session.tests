@@ -182,6 +182,14 @@ test "a hint can be typed as it's printed, and asking for one is free" {
   expect last_reply(2, ["be", "hint", "look"]) == last_reply(2, ["be", "look"])
 }
 
+test "a hint that can't be settled says so, and changes nothing" {
+  var session = Session.new([twelve.with_limit(12, 5)], 1)
+  _ = session.reply("be e")
+  before = copy session
+  expect session.reply("hint") == "The otters can't tell from here."
+  expect session == before
+}
+
 fn Session.follow_hint(edit self) -> Text {
   advice = @reply("hint")
   @reply(advice.cut_text("Try: ").1 else panic("a hint gave nothing to type"))

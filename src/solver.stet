@@ -4,16 +4,25 @@ import ./position { Move, Position, needs_more_than }
 
 part proofs/solver
 
+// How many stops may be tried in checking a player's lake, or in one hint on it. On the slowest
+// lakes of 10 by 10, that takes about three seconds.
+pub const max_stops = 1_500_000
+
+pub type LimitReached {}
+
 // A lake can't be won with the dragon here and this many breaths, or fewer.
 type DeadEnd { dragon: Spot, breaths: Size }
 
 // It remembers the positions that can't be won, so that searches can share their work.
-pub type Solver { dead_ends: Map<Lake, List<DeadEnd>> = Map() }
+pub type Solver {
+  dead_ends: Map<Lake, List<DeadEnd>> = Map(),
+  pub readonly stops_left: Size?,  // For all of its searches together. With none, there's no limit.
+}
   claim every lake, ends in @dead_ends {
     every end in ends { needs_more_than(lake, end.dragon, end.breaths) }
   }
 
-pub fn Solver.new() -> Solver { Solver {} }
+pub fn Solver.new(limit: Size? = none) -> Solver { Solver { stops_left: limit } }
 
 // A position that the dragon can slide to, and the slides that take it there.
 type Stop { position: Position, slides: List<Move> }
@@ -22,8 +31,9 @@ type Stop { position: Position, slides: List<Move> }
 // stop. Each level spends a breath, which limits the depth.
 pub fn Solver.solve(edit self, position: Position) -> List<Move>? {
   decreases position.breaths
-  claim if result is some(moves) { position.wins_with(moves) }
-  claim (result is none) == position.is_lost()
+  claim if succeeds and result is some(moves) { position.wins_with(moves) }
+  claim if succeeds { (result is none) == position.is_lost() }
+  claim if (old @stops_left) is none { succeeds and @stops_left is none }
 
   prove every moves: List<Move> {
     if position.wins_with(moves) { position.lake.water_count() <= 3 * position.breaths }
@@ -37,6 +47,8 @@ pub fn Solver.solve(edit self, position: Position) -> List<Move>? {
   if @is_dead_end(position, water) { return none }
 
   stops = stops_from(position)
+  if edit @stops_left is some(left) { left = Size.of(left - stops.size) else fail LimitReached {} }
+
   for at, stop in stops {
     invariant every earlier in stops[..at] {
       every direction: Direction { breath_loses(earlier.position, direction) }

@@ -56,3 +56,32 @@ test "what's remembered for one number of breaths doesn't mislead it for another
     expect (solver.solve(start.with_breaths(breaths)) is not none) == (breaths >= start.breaths)
   }
 }
+
+test "the limit counts each stop, over all of a solver's searches" {
+  // The three breaths are tried from one, two and three stops.
+  start = puzzles.all[0].start
+  var short = Solver.new(5), enough = Solver.new(6)
+  expect short.solve(start) fails LimitReached {}
+  expect enough.solve(start) == puzzles.all[0].solution
+  expect enough.solve(start) fails LimitReached {}
+}
+
+// A hint tries the stops from a position at most once, since it then has a win or a dead end. So no
+// hint costs more than the sum over all the positions that aren't ruled out by their water.
+test "no hint on a copy of the twelve lakes can reach the limit, whatever was played" {
+  var waiting: List<Position> = [puzzles.all[each(0..puzzles.all.size)].start]
+  var seen = Set<Position>(), stops = 0
+  while waiting.pop() is some(position) {
+    if seen.has(position) or position.lake.water_left() > 3 * position.breaths { continue }
+    stops += stops_from(position).size
+    for direction in Direction.all {
+      for move in [Move.slide(direction), Move.breathe(direction)] {
+        waiting.push(position.after(move) catch _ { continue })
+      }
+    }
+
+    seen.add(position)
+  }
+
+  expect stops <= max_stops
+}

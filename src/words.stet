@@ -133,6 +133,7 @@ pub fn advice(hint: Hint) -> Text {
     :play(advised) =>
       "An otter whispers that it can still be done. Try: {notation.write_moves(advised)}"
     :undo(count) => "An otter shakes its head: it can't be done from here. Try: undo {count}"
+    :cannot_tell => "The otters can't tell from here."
   }
 }
 
