@@ -1,0 +1,56 @@
+// Whether a player's lake can be finished, and with how many breaths.
+import ./position { Move, Position, needs_more_than }
+import ./solver { Solver }
+
+pub type Unfair = needs(Size) | cannot_be_finished
+
+// Whether this many breaths can finish the lake, and no fewer can.
+pub spec fn is_fewest(drawn: Position, breaths: Size) -> Bool {
+  not drawn.with_breaths(breaths).is_lost()
+    and needs_more_than(drawn.lake, drawn.dragon, breaths - 1)
+}
+
+// Returns the lake's start, with the stated breaths or else the fewest, and moves that win from it.
+// The breaths in `drawn` are ignored. It fails with `LimitReached` if `limit` stops don't settle
+// it.
+pub fn check(drawn: Position, stated: Size?, limit: Size) -> (Position, List<Move>) {
+  claim if succeeds {
+    result.0.lake == drawn.lake and result.0.dragon == drawn.dragon and result.0.wins_with(result.1)
+  }
+
+  claim if succeeds and stated is some(given) { result.0.breaths == given }
+  claim if succeeds and stated is none { is_fewest(drawn, result.0.breaths) }
+
+  // A lake is never called unfair unless it is.
+  claim if fails Unfair.needs(needed) {
+    stated is some(given) and given < needed and is_fewest(drawn, needed)
+  }
+
+  claim if fails Unfair.cannot_be_finished {
+    every breaths: Size { drawn.with_breaths(breaths).is_lost() }
+  }
+
+  // The stated breaths come first, since a way with those needs no more searching.
+  var solver = Solver.new(limit)
+  if stated is some(given) {
+    start = drawn.with_breaths(given)
+    if solver.solve(start) is some(moves) { return (start, moves) }
+  }
+
+  fewest = with_fewest_breaths(edit solver, drawn) else fail Unfair.cannot_be_finished
+  if stated is not none { fail Unfair.needs(fewest.0.breaths) }
+  fewest
+}
+
+fn with_fewest_breaths(edit solver: Solver, drawn: Position) -> (Position, List<Move>)? {
+  // A breath for each square of water is as good as any number. Trying that first finds a hopeless
+  // lake in one search, and not in one for each count.
+  plenty = drawn.with_breaths(drawn.lake.water_left())
+  any_way = try solver.solve(plenty)
+  for breaths in 0..plenty.breaths {
+    start = drawn.with_breaths(breaths)
+    if solver.solve(start) is some(moves) { return (start, moves) }
+  }
+
+  (plenty, any_way)
+}

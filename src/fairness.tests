@@ -1,0 +1,66 @@
+import ./lake { Square }
+import ./plain_search { can_be_won }
+import ./puzzles
+
+type Verdict = fair(Size) | unfair(Unfair) | too_hard
+
+fn verdict(drawn: Position, stated: Size?, limit: Size = solver.max_stops) -> Verdict {
+  (start, moves) = check(drawn, stated, limit) catch e {
+    return match e {
+      Unfair(reason) => :unfair(reason)
+      solver.LimitReached(_) => :too_hard
+    }
+  }
+
+  expect start == drawn.with_breaths(start.breaths) and start.is_won_by(moves)
+  :fair(start.breaths)
+}
+
+test "each of the twelve is settled with no breaths, its own, too few or plenty" {
+  start = puzzles.all[each(0..puzzles.all.size)].start
+  expect verdict(start, none) == :fair(start.breaths)
+  for stated in 1..=99 {
+    expect verdict(start, stated)
+      == if stated < start.breaths { :unfair(:needs(start.breaths)) } else { :fair(stated) }
+  }
+}
+
+test "a lake may need a breath for every square" {
+  expect verdict(Position.from_picture("D ~", 0), none) == :fair(1)
+  expect verdict(Position.from_picture("~ D ~", 0), 1) == :unfair(:needs(2))
+}
+
+test "a pocket with no brake can't be finished, whatever is stated" {
+  drawn = Position.from_picture("D ~ ~ ~\n# ~ # #", 0)
+  expect verdict(drawn, each(none, some(1), some(99))) == :unfair(:cannot_be_finished)
+}
+
+test "a way with the stated breaths is enough, though the fewest is too hard to find" {
+  start = puzzles.all[11].start
+  expect verdict(start, 99, limit: 1000) == :fair(99)
+  expect verdict(start, each(none, some(1)), limit: 1000) == :too_hard
+}
+
+test "agrees with a plain search on made-up lakes, and a low limit only makes it give up" (
+  obstacles: List<(u8, Square)>,
+  dragon: u8,
+  breaths: u8?,
+  limit: u8,
+) {
+  var symbols: List<Text> = List.filled(12, "~")
+  for (at, square) in obstacles { symbols[at % 12] = "{square.symbol}" }
+  symbols[dragon % 12] = "D"
+  drawn = Position.from_picture(symbols.chunks(4).map(row => row.join(" ")).join("\n"), 0)
+  stated: Size? = if breaths is some(count) { count % 8 } else { none }
+
+  var expected = Verdict.unfair(:cannot_be_finished)
+  if can_be_won(drawn.with_breaths(99)) {
+    var fewest = 0
+    while not can_be_won(drawn.with_breaths(fewest)) { fewest += 1 }
+    given = stated else fewest
+    expected = if given < fewest { :unfair(:needs(fewest)) } else { :fair(given) }
+  }
+
+  expect verdict(drawn, stated) == expected
+  expect [expected, :too_hard].has(verdict(drawn, stated, limit))
+}
