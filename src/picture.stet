@@ -37,6 +37,10 @@ pub fn parse(picture: Str) -> (Lake, Spot) {
   (Lake { rows }, dragon)
 }
 
+pub fn is_symbol(symbol: Char) -> Bool {
+  symbol == dragon_symbol or Square.all.any(square => square.symbol == symbol)
+}
+
 fn parse_square(symbol: Str) -> Square {
   Square.all.first_where(square => "{square.symbol}" == symbol)
     else fail PictureError.unknown_symbol

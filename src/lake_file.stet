@@ -1,0 +1,180 @@
+// Reads and checks a file of the player's own lakes. README.md gives its form.
+import ./fairness { Unfair, is_fewest }
+import ./picture
+import ./position { Position }
+import ./puzzles { Lakes, Puzzle, max_lakes }
+import ./solver { LimitReached }
+
+const max_name_chars = 16
+const max_breaths = 99
+const max_side = 10
+const blanks = ascii_set(" \t")
+
+pub data Fault { line: Int, reason: Text }
+
+// A lake as far as it's been read. `line` is its first, and its rows have no spaces.
+type Draft {
+  line: Int,
+  name: Text,
+  intro: Text? = none,
+  breaths: Size? = none,
+  rows: List<Text> = [],
+}
+
+// Returns none if there are no lakes. Each is checked in full before the next is read, so that the
+// fault is always that of the first faulty lake.
+pub fn parse(contents: [u8], search_limit: Size = solver.max_stops) -> Lakes? {
+  var lakes = List<Puzzle>(), current: Draft? = none, line = 0
+  for raw in (contents.strip_prefix("\u{feff}") else contents).split('\n') {
+    line += 1
+    bytes = (raw.strip_suffix("\r") else raw).trim_chars(blanks)
+    if bytes.is_empty() { continue }
+
+    if bytes.strip_prefix("lake:") is some(name) {
+      if current is some(draft) { lakes.push(draft.to_puzzle(search_limit)) }
+      if lakes.size == max_lakes {
+        fail Fault { line, reason: "a file holds at most {max_lakes} lakes" }
+      }
+
+      current = Draft.new(line, decode(line, name.trim_chars(blanks)))
+    } else {
+      edit draft = current else fail Fault { line, reason: "begin a lake with lake: and its name" }
+      draft.add_line(line, decode(line, bytes))
+    }
+  }
+
+  last = try current
+  lakes.push(last.to_puzzle(search_limit))
+  lakes
+}
+
+fn decode(line: Int, bytes: [u8]) -> Str {
+  bytes.utf8() else fail Fault { line, reason: "save the file as UTF-8 text" }
+}
+
+fn has_control_char(text: Str) -> Bool {
+  text.chars.any(char => char is '\u{0}'..='\u{1f}' | '\u{7f}'..='\u{9f}')
+}
+
+fn Draft.new(line: Int, name: Str) -> Draft {
+  if name.is_empty() or name.char_count() > max_name_chars {
+    fail Fault { line, reason: "a name needs 1 to {max_name_chars} characters" }
+  }
+
+  if has_control_char(name) {
+    fail Fault { line, reason: "a name can't hold control characters" }
+  }
+
+  Draft { line, name }
+}
+
+fn Draft.add_line(edit self, line: Int, text: Str) {
+  (word, some(rest)) = text.cut(':') else return @add_row(line, text)
+  value = rest.trim_chars(blanks)
+  match word {
+    "intro" | "breaths" if not @rows.is_empty() => fail Fault {
+      line,
+      reason: "{word}: has to come before the rows",
+    }
+    "intro" => @set_intro(line, value)
+    "breaths" => @set_breaths(line, value)
+    else => fail Fault { line, reason: "use only lake:, intro: and breaths:, in lower case" }
+  }
+}
+
+fn Draft.set_intro(edit self, line: Int, value: Str) {
+  if @intro is not none {
+    fail Fault { line, reason: "give intro: only once for each lake" }
+  }
+
+  if has_control_char(value) {
+    fail Fault { line, reason: "an intro can't hold control characters" }
+  }
+
+  @intro = value
+}
+
+fn Draft.set_breaths(edit self, line: Int, value: Str) {
+  if @breaths is not none {
+    fail Fault { line, reason: "give breaths: only once for each lake" }
+  }
+
+  if value.parse_digits(10) is some(count) and 1 <= count <= max_breaths {
+    @breaths = count
+  } else {
+    fail Fault { line, reason: "breaths: needs a number from 1 to {max_breaths}" }
+  }
+}
+
+fn Draft.add_row(edit self, line: Int, text: Str) {
+  row = text.replace(" ", "")
+  if not row.chars.all(picture.is_symbol) {
+    fail Fault { line, reason: "a row can hold only D ~ . o ^ # and spaces" }
+  }
+
+  if @rows.first() is some(first) and row.size != first.size {
+    squares = first.size.with_noun("square", "squares")
+    fail Fault { line, reason: "this row needs {squares}, like the first, but has {row.size}" }
+  }
+
+  @rows.push(row)
+}
+
+fn Draft.fault(self, complaint: Str) -> Fault {
+  Fault { line: @line, reason: "{@name} {complaint}" }
+}
+
+fn Draft.to_puzzle(self, search_limit: Size) -> Puzzle {
+  claim if succeeds and @breaths is some(stated) { result.start.breaths == stated }
+  claim if succeeds and @breaths is none { is_fewest(result.start, result.start.breaths) }
+
+  drawn = @drawing()
+  (start, solution) = fairness.check(drawn, @breaths, search_limit) catch e {
+    fail match e {
+      Unfair(:needs(breaths)) => @fault("needs {breaths} breaths")
+      Unfair(:cannot_be_finished) => @fault("can't be finished")
+      LimitReached(_) => @fault("is too hard to check")
+    }
+  }
+
+  Puzzle.new(@name, @intro else "", start, solution, search_limit)
+}
+
+// The squares and the dragon, with no breaths yet.
+fn Draft.drawing(self) -> Position {
+  claim if succeeds { not result.is_won() }
+
+  if @rows.is_empty() { fail @fault("needs some rows") }
+  rows = without_outer_bank(@rows)
+  if rows.size > max_side or rows.any(row => row.size > max_side) {
+    fail @fault("has to fit in {max_side} by {max_side} squares")
+  }
+
+  spaced = rows.map(row => row.chars.map(symbol => "{symbol}").join(" ")).join("\n")
+  drawn = Position.from_picture(spaced, 0) catch e {
+    match e {
+      :not_one_dragon => fail @fault("needs exactly one dragon (D)")
+      :unknown_symbol => panic("each row's symbols were checked as it was read")
+    }
+  }
+
+  if drawn.is_won() { fail @fault("needs some water (~)") }
+  drawn
+}
+
+// The rows all have to be of one length.
+fn without_outer_bank(rows: [Text]) -> List<Str> {
+  var top = rows.size, bottom = 0, left = Int.max_value(), right = 0
+  for at, row in rows {
+    for column, symbol in row.bytes {
+      if symbol == '#' { continue }
+      top = min(top, at)
+      bottom = at
+      left = min(left, column)
+      right = max(right, column)
+    }
+  }
+
+  if top == rows.size { return [] }
+  rows[top..=bottom].map(row => row[left..=right])
+}
