@@ -1,16 +1,23 @@
 // The Dragon Glazes the Lake: reads the player's lines, and prints the replies.
 import cli
 import io
+import system
 import terminal
+import ./lake_file { Fault }
 import ./puzzles { Lakes, Number }
 import ./session { Session }
 
 // A puzzle in which a frost dragon has to freeze a whole lake. Type help in the game for the rules.
 data Options {
-  lake: Int = 1,  // the number of the lake to start on, from 1 to 12
+  lake: Int = 1,     // the number of the lake to start on, from 1 to 12, or to the last in FILE
+  lakes: cli.File?,  // play the lakes that are drawn in this file, in place of the twelve
 }
 
-Options is cli.Cli { lake as "LAKE" }
+Options is cli.Cli { lake as "LAKE", lakes as "--lakes FILE" }
+
+fn load_lakes(file: cli.File?) -> Lakes? {
+  if file is some(own) { lake_file.parse(io.read(own.path())) } else { puzzles.all }
+}
 
 fn play(take lakes: Lakes, first_lake: Number) {
   var session = Session.new(lakes, first_lake, terminal.palette(:output)), input = io.stdin()
@@ -22,7 +29,14 @@ fn play(take lakes: Lakes, first_lake: Number) {
 
 fn main() -> u8 {
   options = cli.read<Options>("glaze") catch e { return cli.report(e) }
-  lakes = puzzles.all
+  loaded = load_lakes(options.lakes) catch e {
+    return match e {
+      Fault(fault) => io.report(2, "glaze: line {fault.line}: {system.unquoted_line(fault.reason)}")
+      io.Error(error) => io.report(1, "glaze: {error}")
+    }
+  }
+
+  lakes = loaded else return io.report(2, "glaze: the file has no lakes; begin one with lake: NAME")
   if options.lake < 1 or options.lake > lakes.size {
     return cli.report(cli.invalid("glaze", "LAKE isn't valid"))
   }

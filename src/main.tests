@@ -1,7 +1,8 @@
 // These tests run the real main on a simulated machine.
 import extra/tui
-import server/scenarios { becomes_true, run_command, start_command }
+import server/scenarios { CommandResult, becomes_true, run_command, start_command, write_file }
 import ./notation
+import ./picture
 import ./words
 
 fn with_game(scene: fn()) { scenarios.run(main, autostart: false, scene) }
@@ -132,5 +133,264 @@ test "a terminal shows the same lake with NO_COLOR as without it" with scenarios
     })
 
     expect has_color == no_color.is_empty()
+  })
+}
+
+const mill_pond = "lake: Mill Pond\nintro: Mind the corner.\nbreaths: 3\nD ~ ~ ~\n# # # ~\n"
+
+// `shown` is all that's printed after the welcome and the help.
+fn expect_played(file: Str, first_lake: Str, input: Str, shown: Str) {
+  write_file("mine.txt", file)
+  result = run_command("--lakes mine.txt {first_lake}".trim(), input: input)
+  expect result == CommandResult { stdout: "{words.welcome}\n\n{words.help}\n\n{shown}\n\n" }
+}
+
+test "a file's lakes are played in place of the twelve, through to morning" with scenarios {
+  file = "{mill_pond}\nlake: Puddle\nD~\n"
+  shown = """
+    Lake 1 of 2: Mill Pond
+    Mind the corner.
+
+      # # # # # #
+      # D ~ ~ ~ #
+      # # # # ~ #
+      # # # # # #
+
+    Breaths left: 3 of 3. Water left: 4.
+
+    >  1  Mill Pond         3 breaths
+       2  Puddle            1 breath
+
+    The dragon breathes east and freezes 3 squares.
+    The dragon slides 3 squares east and flumps into the snowy bank.
+    The dragon breathes south and freezes 1 square.
+
+      # # # # # #
+      # . . . D #
+      # # # # . #
+      # # # # # #
+
+    Breaths left: 1 of 3. Water left: 0.
+    Mill Pond is glazed from bank to bank! Type next for another lake.
+
+    Lake 2 of 2: Puddle
+
+      # # # #
+      # D ~ #
+      # # # #
+
+    Breaths left: 1 of 1. Water left: 1.
+
+    The dragon breathes east and freezes 1 square.
+
+      # # # #
+      # D . #
+      # # # #
+
+    Breaths left: 0 of 1. Water left: 0.
+    Puddle is glazed from bank to bank!
+
+    The sun comes up, and every lake in the valley shines like glass. The otters
+    are already sliding. The dragon, very proud and a little bruised, falls asleep.
+
+       1  Mill Pond         3 breaths  glazed
+    >  2  Puddle            1 breath   glazed
+
+    The lakes are numbered from 1 to 2.
+    """
+
+  with_game(() => expect_played(file, "", "lakes\nbe e bs\nnext\nbe\nlakes\nlake 3\n", shown))
+}
+
+test "a lake copied from the game on Windows has hints, undo and restart" with scenarios {
+  file = "\r\n  lake:  Otter Slide \r\nbreaths:\t2\r\nintro: Note: some ice is made.\r\n\r\n"
+    + "  # # # # # # #\r\n  # D . . o ~ #\r\n  # # # ~ ^ # #\r\n  # # "
+    + "# # # # #\r\n  # # # # # # #"
+  shown = """
+    Lake 1 of 1: Otter Slide
+    Note: some ice is made.
+
+      # # # # # # #
+      # D . . o ~ #
+      # # # ~ ^ # #
+      # # # # # # #
+
+    Breaths left: 2 of 2. Water left: 2.
+
+    The dragon slides 2 squares east and stops nose to nose with an otter.
+    The dragon breathes east and freezes 1 square.
+
+      # # # # # # #
+      # . . D o . #
+      # # # ~ ^ # #
+      # # # # # # #
+
+    Breaths left: 1 of 2. Water left: 1.
+
+    An otter whispers that it can still be done. Try: bs
+
+    Took back 2 moves.
+
+      # # # # # # #
+      # D . . o ~ #
+      # # # ~ ^ # #
+      # # # # # # #
+
+    Breaths left: 2 of 2. Water left: 2.
+
+    Lake 1 of 1: Otter Slide
+    Note: some ice is made.
+
+      # # # # # # #
+      # D . . o ~ #
+      # # # ~ ^ # #
+      # # # # # # #
+
+    Breaths left: 2 of 2. Water left: 2.
+
+    This is the only lake that's left to glaze.
+
+    The dragon slides 2 squares east and stops nose to nose with an otter.
+    The dragon breathes south and freezes 1 square.
+    The dragon breathes east and freezes 1 square.
+
+      # # # # # # #
+      # . . D o . #
+      # # # . ^ # #
+      # # # # # # #
+
+    Breaths left: 0 of 2. Water left: 0.
+    Otter Slide is glazed from bank to bank!
+
+    The sun comes up, and every lake in the valley shines like glass. The otters
+    are already sliding. The dragon, very proud and a little bruised, falls asleep.
+    """
+
+  with_game(() => expect_played(file, "", "e be\nhint\nundo 2\nrestart\nnext\ne bs be\n", shown))
+}
+
+test "a file may have more than twelve lakes, each given its fewest breaths" with scenarios {
+  var file = ""
+  for puzzle in puzzles.all {
+    rows = puzzle.start.lake.rows.size
+    drawing = picture.draw(puzzle.start.lake, puzzle.start.dragon).replace(" ", "")
+    inside = drawing.lines()[1..=rows].map(row => row[1..row.size - 1]).join("\n")
+    file.add("lake: {puzzle.name}\n{inside}\n\n")
+  }
+
+  file.add("lake: Tee\n###~###\nD~~~~~~\n###~###\n")
+  shown = """
+    Lake 13 of 13: Tee
+
+      # # # # # # # # #
+      # # # # ~ # # # #
+      # D ~ ~ ~ ~ ~ ~ #
+      # # # # ~ # # # #
+      # # # # # # # # #
+
+    Breaths left: 4 of 4. Water left: 8.
+
+       1  Horseshoe Creek   3 breaths
+       2  The Crossing      4 breaths
+       3  Two Stones        5 breaths
+       4  Otter Pool        5 breaths
+       5  Willow Pond       6 breaths
+       6  Heron's Rest      7 breaths
+       7  Moon Mirror       8 breaths
+       8  The Holt          9 breaths
+       9  Troll's Teeth    10 breaths
+      10  Castle Moat      11 breaths
+      11  Longwater        12 breaths
+      12  Dawn Mere        12 breaths
+    > 13  Tee               4 breaths
+
+    The dragon breathes east and freezes 3 squares.
+    The dragon slides 3 squares east and teeters at the water's edge.
+    The dragon breathes east and freezes 3 squares.
+    The dragon slides 3 squares east and flumps into the snowy bank.
+
+      # # # # # # # # #
+      # # # # ~ # # # #
+      # . . . . . . D #
+      # # # # ~ # # # #
+      # # # # # # # # #
+
+    Breaths left: 2 of 4. Water left: 2.
+
+    An otter shakes its head: it can't be done from here. Try: undo 1
+
+    Took back 1 move.
+
+      # # # # # # # # #
+      # # # # ~ # # # #
+      # . . . D . . . #
+      # # # # ~ # # # #
+      # # # # # # # # #
+
+    Breaths left: 2 of 4. Water left: 2.
+
+    The dragon breathes north and freezes 1 square.
+    The dragon breathes south and freezes 1 square.
+
+      # # # # # # # # #
+      # # # # . # # # #
+      # . . . D . . . #
+      # # # # . # # # #
+      # # # # # # # # #
+
+    Breaths left: 0 of 4. Water left: 0.
+    Tee is glazed from bank to bank! Type next for another lake.
+
+    Lake 1 of 13: Horseshoe Creek
+
+      # # # # # #
+      # D ~ ~ ~ #
+      # # # # ~ #
+      # # # # ~ #
+      # ~ ~ ~ ~ #
+      # # # # # #
+
+    Breaths left: 3 of 3. Water left: 9.
+    """
+
+  with_game(() => expect_played(file, "13", "lakes\nbe e be e\nhint\nundo\nbn bs\nnext\n", shown))
+}
+
+fn expect_refused(file: Str, message: Str, arguments: Str = "--lakes mine.txt") {
+  write_file("mine.txt", file)
+  expect run_command(arguments, input: "be\n")
+    == CommandResult { exit_code: 2, stderr: "glaze: {message}\n" }
+}
+
+test "the first faulty lake stops the game before it prints anything" with scenarios {
+  crossroads = "lake: Crossroads\nbreaths: 2\n###~###\n###~###\nD~~~~~~\n###~###\n"
+  with_game(() => {
+    expect_refused(
+      "{mill_pond}\n{crossroads}\nlake: Smudge\nD~x\n",
+      "line 7: Crossroads needs 4 breaths",
+    )
+    expect_refused(
+      "lake: Side Pocket\nbreaths: 20\nD ~ ~ ~\n# ~ # #\n",
+      "line 1: Side Pocket can't be finished",
+    )
+    expect_refused(
+      "{mill_pond}\nlake: Ragged\n\n~ ~ ~\n~ ~\n~ ~ ~\n",
+      "line 10: this row needs 3 squares, like the first, but has 2",
+    )
+    expect_refused("lake: \"Étang\" \\ 🐉\nD#~", "line 1: \"Étang\" \\ 🐉 can't be finished")
+  })
+}
+
+test "a file needs some lakes, and has to have the starting one" with scenarios {
+  with_game(() => {
+    expect_refused("\n", "the file has no lakes; begin one with lake: NAME")
+    expect_refused(mill_pond, "LAKE isn't valid (see --help)", "--lakes mine.txt 2")
+  })
+}
+
+test "a file that can't be read is named" with scenarios {
+  with_game(() => {
+    expect run_command("--lakes missing.txt")
+      == CommandResult { exit_code: 1, stderr: "glaze: \"missing.txt\": no such file or folder\n" }
   })
 }
