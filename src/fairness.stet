@@ -1,5 +1,5 @@
 // Whether a player's lake can be finished, and with how many breaths.
-import ./position { Move, Position, needs_more_than }
+import ./position { Move, Position, lost_with_fewer, needs_more_than, still_lost }
 import ./solver { Solver }
 
 pub type Unfair = needs(Size) | cannot_be_finished
@@ -35,6 +35,7 @@ pub fn check(drawn: Position, stated: Size?, limit: Size) -> (Position, List<Mov
   if stated is some(given) {
     start = drawn.with_breaths(given)
     if solver.solve(start) is some(moves) { return (start, moves) }
+    proof lost_with_fewer(start)
   }
 
   fewest = with_fewest_breaths(edit solver, drawn) else fail Unfair.cannot_be_finished
@@ -43,13 +44,32 @@ pub fn check(drawn: Position, stated: Size?, limit: Size) -> (Position, List<Mov
 }
 
 fn with_fewest_breaths(edit solver: Solver, drawn: Position) -> (Position, List<Move>)? {
+  claim if succeeds and result is some((start, moves)) {
+    start == drawn.with_breaths(start.breaths)
+      and start.wins_with(moves)
+      and is_fewest(drawn, start.breaths)
+  }
+
+  claim if succeeds and result is none {
+    every breaths: Size { drawn.with_breaths(breaths).is_lost() }
+  }
+
   // A breath for each square of water is as good as any number. Trying that first finds a hopeless
   // lake in one search, and not in one for each count.
   plenty = drawn.with_breaths(drawn.lake.water_left())
+  prove every breaths: Size {
+    if plenty.is_lost() { drawn.with_breaths(breaths).is_lost() }
+  } by {
+    still_lost(plenty, drawn.with_breaths(breaths))
+  }
+
   any_way = try solver.solve(plenty)
   for breaths in 0..plenty.breaths {
+    invariant needs_more_than(drawn.lake, drawn.dragon, breaths - 1)
+
     start = drawn.with_breaths(breaths)
     if solver.solve(start) is some(moves) { return (start, moves) }
+    proof lost_with_fewer(start)
   }
 
   (plenty, any_way)

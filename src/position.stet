@@ -125,6 +125,42 @@ pub spec fn needs_more_than(lake: Lake, dragon: Spot, breaths: Int) -> Bool {
   }
 }
 
+// Spare breaths never hurt, and no way to win takes more than one for each square of water.
+pub proof fn still_lost(lost: Position, other: Position) {
+  require lost.is_lost(), other.lake == lost.lake, other.dragon == lost.dragon
+  require min(other.breaths, lost.lake.water_count()) <= lost.breaths
+  claim other.is_lost()
+
+  prove every moves: List<Move> { not other.wins_with(moves) } by {
+    same_moves_win(other, lost, moves)
+  }
+}
+
+proof fn same_moves_win(from: Position, other: Position, moves: [Move]) {
+  require other.lake == from.lake, other.dragon == from.dragon
+  require other.breaths >= min(from.breaths, from.lake.water_count())
+  decreases moves.size
+  claim if from.wins_with(moves) { other.wins_with(moves) }
+
+  if moves.first() is some(move) and from.after(move) returns next {
+    prove other.after(move) returns _
+    if other.after(move) returns other_next { same_moves_win(next, other_next, moves[1..]) }
+  }
+}
+
+pub proof fn lost_with_fewer(lost: Position) {
+  require lost.is_lost()
+  claim needs_more_than(lost.lake, lost.dragon, lost.breaths)
+
+  prove every other: Position {
+    if other.lake == lost.lake and other.dragon == lost.dragon and other.breaths <= lost.breaths {
+      other.is_lost()
+    }
+  } by {
+    still_lost(lost, other)
+  }
+}
+
 pub fn Position.is_won_by(self, moves: [Move]) -> Bool {
   claim result == @wins_with(moves)
 

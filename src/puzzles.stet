@@ -11,7 +11,7 @@ pub type Puzzle {
   pub readonly hint_limit: Size? = none,
 }
   // Each lake can be finished with the breaths given.
-  claim @start.is_won_by(@solution)
+  claim @start.wins_with(@solution)
   // None is won before it's played.
   claim not @start.is_won()
 
@@ -47,7 +47,7 @@ pub type Number = Int where 1 <= it <= max_lakes
 pub proof fn can_be_finished(entry: Puzzle) {
   claim not entry.start.is_lost()
 
-  prove entry.start.is_won_by(entry.solution)
+  prove entry.start.wins_with(entry.solution)
 }
 
 pub const all: List<Puzzle> = [

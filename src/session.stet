@@ -217,6 +217,10 @@ fn Session.is_all_glazed(self) -> Bool {
 
   proof pigeonhole_in_range(@glazed.keys(), lake => lake, 1, @lakes.size + 1)
   proof if every lake in 1..=@lakes.size { @glazed.has(lake) } {
+    prove every lake in range_list(1, @lakes.size + 1) {
+      @glazed.has(lake) and @glazed.keys().has(lake)
+    }
+
     pigeonhole(range_list(1, @lakes.size + 1), lake => lake, @glazed.keys())
   }
 

@@ -1,6 +1,6 @@
 // Searches for a way to finish a lake, by the same rules that the player moves by.
 import ./lake { Direction, Lake, Spot, breath_reach }
-import ./position { Move, Position, needs_more_than }
+import ./position { Move, Position, lost_with_fewer, needs_more_than, still_lost }
 
 part proofs/solver
 
@@ -75,6 +75,12 @@ pub fn Solver.solve(edit self, position: Position) -> List<Move>? {
     }
   }
 
+  prove every stop in stops {
+    needs_more_than(position.lake, stop.position.dragon, position.breaths)
+  } by {
+    lost_with_fewer(stop.position)
+  }
+
   @dead_ends.get_or_insert(position.lake, [])
     .append(stops.map(stop => DeadEnd { dragon: stop.position.dragon, breaths: position.breaths }))
   none
@@ -86,6 +92,10 @@ fn Solver.is_dead_end(self, position: Position, water: Int) -> Bool {
 
   // Every breath freezes something, so more than one for each square of water is no help.
   useful = min(position.breaths, water)
+  proof if needs_more_than(position.lake, position.dragon, useful) {
+    still_lost(position.with_breaths(useful), position)
+  }
+
   ends = @dead_ends.get(position.lake) else return false
   ends.any(end => end.dragon == position.dragon and end.breaths >= useful)
 }
