@@ -35,3 +35,39 @@ fi
 # Once nobody is reading, the game ends quietly.
 yes look | head -n 100000 | { "$PROGRAM" 2> out || echo $? > code; } | head -n 1 > /dev/null
 [ "$(cat code)" = 141 ] && [ ! -s out ] || { echo "expected a quiet exit with 141"; exit 1; }
+
+# The search's real limit ends the check of the largest lake, well before the timeout.
+{ echo 'lake: Ocean'; echo 'D~~~~~~~~~'; yes '~~~~~~~~~~' | head -n 9; } > ocean.txt
+code=0
+timeout 30 "$PROGRAM" --lakes ocean.txt < /dev/null > played 2> out || code=$?
+[ "$code" = 2 ] && [ ! -s played ] || { echo "expected no play and 2, but got $code"; exit 1; }
+expect_text 'glaze: line 1: Ocean is too hard to check'
+
+# It ends a hint too. This lake is quickly solved from its start, but not after these moves.
+cat > sea.txt <<'END'
+lake: Sea
+breaths: 99
+~~~~o~~~~~
+~~~~~~~~~~
+~~~o~~~~~~
+~~~~~~D~~^
+~~~~~~~~~~
+~~~~~~~~~~
+~~~~~~~~~~
+~^~~~~~o~~
+~~~~~~~o~~
+~~~~o~~~~~
+END
+printf 'be e bw w\nhint\nundo 4\nhint\n' | timeout 30 "$PROGRAM" --lakes sea.txt > out
+expect_text "The otters can't tell from here."
+expect_text 'it can still be done'
+
+# A full file of the hardest built-in lake, each in a wide border of bank.
+bank=$(yes '#' | head -n 5000 | tr -d '\n')
+for number in $(seq 99); do
+  echo "lake: Mere $number"
+  printf "$bank%s$bank\n" '##~~~##' '#~~~~o#' 'o~~^~~~' '~~~~~~^' '#~~~~~#' '##D~~##'
+done > meres.txt
+"$PROGRAM" --lakes meres.txt 99 < /dev/null > out
+expect_text 'Lake 99 of 99: Mere 99'
+expect_text 'Breaths left: 12 of 12.'
