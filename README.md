@@ -33,6 +33,45 @@ out of reach. Freeze everything but the otter holes, with the breaths that you'r
 
 The lakes are in src/puzzles.stet, beside their solutions, so don't look if you mean to play.
 
+## Lakes of your own
+
+`--lakes FILE` plays that file's lakes in place of the twelve:
+
+    cat > tmp/mine.txt <<'END'
+    lake: Mill Pond
+    intro: Mind the corner.
+    breaths: 3
+    D ~ ~ ~
+    # # # ~
+
+    lake: Puddle
+    D~
+    END
+    echo "be e bs" | tmp/main --lakes tmp/mine.txt     # wins Mill Pond
+    tmp/main --lakes tmp/mine.txt 2                    # starts on Puddle
+
+The file is UTF-8 text with 1 to 99 lakes, and is only read. Blank lines, Windows line endings, and
+spaces or tabs around a line or a value don't matter. Each lake has these, with the words in lower
+case:
+- `lake:` and a name of 1 to 16 characters.
+- If you like, `intro:` and `breaths:`, once each and in either order. Names and intros hold no
+  control characters. Breaths run from 1 to 99. Without them, a lake gets the fewest that finish it.
+- Rows of `D ~ . o ^ #`, all of one length, with or without spaces between. Outer rows and columns
+  that are all bank are dropped, so you can copy a drawing from the game. What's left is 10 by 10 at
+  most, with one dragon and some water.
+
+Every lake is checked before play. At the first faulty one, the game exits with 2 and says what to
+mend, as in `glaze: line 7: Crossroads needs 4 breaths`. It also exits with 2 if the file has no
+lakes or lacks the starting one, and with 1 if it can't be read.
+
+**The search's limit.** Checking one lake, or giving one hint on it, tries breaths from at most
+1,500,000 positions. That's the same on every machine, and took under three seconds on the slowest
+lakes that we found. Past it, the lake `is too hard to check`, or the hint says `The otters can't
+tell from here.` The twelve lakes never reach it.
+
+It usually allows about 30 squares of water (6 by 6) if the game has to find the fewest breaths, and
+about 40 (7 by 7) if you state plenty. Water that's scattered over a lot of ice is harder.
+
 ## What's proved, checked and tested
 
 Proved, for any lake and any move:
@@ -48,8 +87,17 @@ Proved, for any lake and any move:
 
 Proved of hints, in any game on any lake:
 - A hint's moves are the start of a way to win, up to its first breath.
-- A hint finds that it can't be done exactly when no moves, however many, could win.
+- Unless it can't tell, a hint finds that it can't be done exactly when no moves, however many, could
+  win.
 - Its undo count is the fewest after which the lake can be won, and there's always such a count.
+- It can always tell on a lake that has no search limit. That the built-in twelve have none is tested.
+
+Proved of your own lakes, from the squares and the breaths that were read:
+- Any lake that the game lets you play has water, and can be finished with its breaths.
+- Those are the breaths that you gave. Where you gave none, it can't be finished with fewer.
+- The check finds that a lake can't be finished only if no number of breaths will do. It finds that
+  one needs K breaths only if you gave fewer, and K is the fewest that will do.
+- All else that's proved here holds on your lakes as on the twelve.
 
 Proved of the session, for whatever command a line is read as:
 - Every game is a chain of allowed moves from its lake's start.
@@ -77,8 +125,8 @@ Working out the reply to any line, even a hint, is proved never to crash or hang
 running out of memory or stack, a lake with more water than an Int can count, and how long it takes.
 
 Checked by playing the moves through the proved rules:
-- Each lake has water, and can be finished with the breaths given. Its solution is played when the
-  program is built, and a wrong one stops the build.
+- Each of the twelve has water, and can be finished with the breaths given. Its solution is played
+  when the program is built, and a wrong one stops the build.
 
 Only tested:
 - Looking up the square at a row and a column, which the proofs share with the game.
@@ -89,5 +137,9 @@ Only tested:
 - The account of each move and refusal, which is compared with the drawing that came before it.
 - All other wording: the opening, the help, a hint's sentence, the list of lakes, the replies to `r`
   and `q`, and what `next` says when there's no other lake.
-- That no lake can be finished with fewer breaths, and that following hints to the end wins.
+- That none of the twelve can be finished with fewer breaths, and that following hints to the end
+  wins them.
+- Reading a file of lakes, which line a fault is on, and turning the check's finding into a message.
+- That a search gives up at its limit and no sooner, and that the twelve stay under it when they're
+  copied to a file, in the check and in a hint after any moves.
 - Reading input, printing replies, NO_COLOR and the exit codes.
