@@ -65,6 +65,7 @@ fn with_fewest_breaths(edit solver: Solver, drawn: Position) -> (Position, List<
 
   any_way = try solver.solve(plenty)
   for breaths in 0..plenty.breaths {
+    // Every smaller count has lost, so the first to win is the fewest.
     invariant needs_more_than(drawn.lake, drawn.dragon, breaths - 1)
 
     start = drawn.with_breaths(breaths)

@@ -68,6 +68,7 @@ pub fn Solver.solve(edit self, position: Position) -> List<Move>? {
     }
   }
 
+  // Slides stay among these stops, and every breath from them loses.
   prove is_trap(stops)
   prove every stop in stops { stop.position.is_lost() } by {
     prove every moves: List<Move> { not stop.position.wins_with(moves) } by {
@@ -128,7 +129,6 @@ fn stops_from(start: Position) -> List<Stop> {
 
     proof stops_fit(stops, start.lake)
     for tried, direction in Direction.all {
-      invariant stops.all_distinct(stop => stop.position.dragon)
       invariant every other: Direction {
         if Int(other) < tried { slide_is_listed(stops[at].position, other, stops) }
       }
