@@ -1,10 +1,10 @@
 # Notes
 
 ## Open questions about the spec
-- Which line is at fault for a second dragon, or a drawing over 10 by 10? The game takes those as
-  faults of the whole lake, and names its `lake:` line, even if one row alone shows them.
-- Is a file that isn't UTF-8 faulty, or one that can't be read? The game names the line and exits
-  with 2.
+- Should `breaths N` take a number that's too few to finish the lake? It was asked for with any N
+  from 1 to 99, but SPEC.md and rule 5 say that each lake can be finished with the breaths given. The
+  game keeps that rule, and refuses such a number. On a large lake of your own, it also refuses a
+  lower number that it can't settle within the search limit, though that one might be enough.
 
 ## Rules that must always hold
 1. Ice never thaws. Banks, rocks and otter holes never change.
@@ -12,14 +12,14 @@
 3. A breath freezes all the water in the short line ahead and nothing else, and costs exactly one of
    the breaths that are left.
 4. I win when every water square but the otter holes is frozen, and never before.
-5. Each lake can be finished with the breaths given. Where my file gives none, it can't be with
-   fewer.
+5. Each lake can be finished with the breaths given, even when I set them. Where my file gives none,
+   it starts with the fewest that will do.
 6. A move that's refused costs me nothing, and taking a move back puts everything as it was.
 7. A hint never leads me astray, and never tells me to give up on a lake that I could finish.
    It never has me take back more moves than I must.
 8. A lake is marked glazed only once I've won it.
-9. A restart gives me the lake's own start and breaths. A hint, a look or a mistyped line changes
-   nothing.
+9. A restart gives me the lake's own start, and the breaths that I last set or else its own. A hint,
+   a look or a mistyped line changes nothing.
 10. The drawing and the status line show me the true position, in color or not.
 11. What I'm told of a move or a refusal is true of the lake that I see.
 12. Every line gets a reply, and morning comes only when every lake is glazed.
@@ -30,6 +30,10 @@
 16. Every rule of the twelve lakes holds on mine, except that a hint may say that it can't tell.
 17. Checking a lake, or a hint on one of mine, stops after a fixed amount of searching. The twelve
     never reach it, built in or copied to a file, with their breaths or without.
+18. The status line, the list and a restart always agree on how many breaths a lake has.
+19. Setting the breaths never changes a lake's starting squares, any other lake, or which lakes are
+    glazed.
+20. A `breaths` line that doesn't begin the lake again changes nothing.
 
 ## Other rules
 - Breaths and slides come in any order, and slides are free.
@@ -46,7 +50,11 @@
 - Restarting and quitting take a whole word. A line that is only `r` or `q` is answered with one
   line, which names the word to type. Among other words, they're words that the game doesn't know.
 - Undo and hints are free and unlimited. Asking to undo more moves than were made undoes none.
-  Restarting or changing lakes forgets the moves, and can't be undone.
+  Restarting, setting the breaths or changing lakes forgets the moves, and can't be undone.
+- A number of breaths that's refused is answered with one line, which says whether it's too few or
+  too hard to check. It doesn't give away the fewest. A number may have zeros in front, as in `04`.
+- `breaths` alone, or with one word that isn't a number from 1 to 99, asks how many. On any other
+  line, it's a word that the game doesn't know.
 - The game says when the breaths have run out, but only a hint reveals an earlier dead end.
 - Every lake is open from the start. One that's been won stays marked as glazed until the program
   ends, even after an undo. Nothing is saved.
@@ -54,10 +62,10 @@
 - In a file of lakes, a byte order mark at the start is ignored. A character is a Unicode code point,
   and a tab inside a name or an intro is a control character. Breaths are digits with no sign. Any
   number of spaces may come between squares, but no tabs. Two lakes may have the same name.
-- A hundredth lake is at fault on its `lake:` line. The file is checked before the starting lake is
-  looked for in it.
-- Each lake's check and each hint has the whole search limit to itself. A hint that finds a dead end,
-  but not how far back it began, says that it can't tell.
+- A hundredth lake, a second dragon or a drawing over 10 by 10 is at fault on its `lake:` line. A line
+  that isn't UTF-8 is a faulty line. The file is checked before the starting lake is looked for in it.
+- Each lake's check, each hint and each `breaths N` has the whole search limit to itself. A hint that
+  finds a dead end, but not how far back it began, says that it can't tell.
 - The lake is in color on a terminal, unless NO_COLOR is set.
 - The exit code is 0 after `quit` or the end of input, won or not, 1 if input can't be read, and 2
   for a wrong argument. A closed pipe ends the game quietly with 141. If output is lost in another
