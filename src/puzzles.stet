@@ -1,13 +1,14 @@
 // The lakes, from the easiest to the hardest.
 import ./notation
 import ./position { Move, Position }
+import ./solver { Solver }
 
 pub type Puzzle {
   pub readonly name: Text,
   pub readonly intro: Text,
   pub readonly start: Position,
   pub readonly solution: List<Move>,
-  // How many stops a hint may try. The twelve have no limit.
+  // How many stops a hint or `with_breaths` may try. The twelve have no limit.
   pub readonly hint_limit: Size? = none,
 }
   // Each lake can be finished with the breaths given.
@@ -25,6 +26,20 @@ pub fn Puzzle.new(
   proved require start.wins_with(solution) and not start.is_won()
 
   Puzzle { name, intro, start, solution, hint_limit }
+}
+
+pub type BreathsRefusal = too_few | too_hard_to_check
+
+// The same lake with another number of breaths, so long as they're enough to finish it.
+pub fn Puzzle.with_breaths(self, breaths: Size) -> Puzzle {
+  // The known solution comes first, since a new search might reach the limit.
+  start = @start.with_breaths(breaths)
+  if start.is_won_by(@solution) { return Puzzle { ..copy self, start } }
+
+  var solver = Solver.new(@hint_limit)
+  way = solver.solve(start) catch _ { fail BreathsRefusal.too_hard_to_check }
+  solution = way else fail BreathsRefusal.too_few
+  Puzzle { ..copy self, start, solution }
 }
 
 // This runs when `all` is computed, so a lake with a wrong solution stops the build.
