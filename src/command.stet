@@ -1,7 +1,7 @@
 // What a line of input asks for.
 import ./notation
 import ./position { Move }
-import ./puzzles { Number }
+import ./puzzles { Breaths, Number, parse_breaths }
 
 pub type Count = Int where it >= 1
 
@@ -9,6 +9,7 @@ pub type Command =
   | moves(List<Move>)
   | undo(Count)
   | restart
+  | set_breaths(Breaths)
   | hint
   | next_lake
   | go_to_lake(Number)
@@ -17,7 +18,7 @@ pub type Command =
   | help
   | quit
 
-pub type BadNumber = undo_count | lake
+pub type BadNumber = undo_count | breaths | lake
 
 // These can't be undone, so a first letter isn't enough: it may be a stray key.
 pub type NeedsWholeWord = restart | quit
@@ -43,6 +44,8 @@ pub fn parse(line: Str, lake_count: Number) -> Command {
     ["undo" | "u", count] => :undo(parse_count(count) else fail BadNumber.undo_count)
     ["restart"] => :restart
     ["r"] => fail NeedsWholeWord.restart
+    ["breaths"] => fail BadNumber.breaths
+    ["breaths", count] => :set_breaths(parse_breaths(count) else fail BadNumber.breaths)
     ["hint" | "h"] => :hint
     ["next"] => :next_lake
     ["lakes" | "lake"] => :list_lakes

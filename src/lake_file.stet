@@ -2,11 +2,10 @@
 import ./fairness { Unfair, is_fewest }
 import ./picture
 import ./position { Position }
-import ./puzzles { Lakes, Puzzle, max_lakes }
+import ./puzzles { Lakes, Puzzle, max_breaths, max_lakes, parse_breaths }
 import ./solver { LimitReached }
 
 const max_name_chars = 16
-const max_breaths = 99
 const max_side = 10
 const blanks = ascii_set(" \t")
 
@@ -99,7 +98,7 @@ fn Draft.set_breaths(edit self, line: Int, value: Str) {
     fail Fault { line, reason: "give breaths: only once for each lake" }
   }
 
-  if value.parse_digits(10) is some(count) and 1 <= count <= max_breaths {
+  if parse_breaths(value) is some(count) {
     @breaths = count
   } else {
     fail Fault { line, reason: "breaths: needs a number from 1 to {max_breaths}" }

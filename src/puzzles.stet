@@ -28,6 +28,15 @@ pub fn Puzzle.new(
   Puzzle { name, intro, start, solution, hint_limit }
 }
 
+// Whether the two differ in nothing but their breaths and their solutions.
+pub spec fn Puzzle.is_same_lake(self, other: Puzzle) -> Bool {
+  @name == other.name
+    and @intro == other.intro
+    and @start.lake == other.start.lake
+    and @start.dragon == other.start.dragon
+    and @hint_limit == other.hint_limit
+}
+
 pub type BreathsRefusal = too_few | too_hard_to_check
 
 // The same lake with another number of breaths, so long as they're enough to finish it.
@@ -58,6 +67,13 @@ pub type Lakes = List<Puzzle> where 1 <= it.size <= max_lakes
 
 // A lake's number as the player sees it.
 pub type Number = Int where 1 <= it <= max_lakes
+
+pub const max_breaths = 99
+
+// The breaths that a player may give a lake, in a file or during play.
+pub type Breaths = Int where 1 <= it <= max_breaths
+
+pub fn parse_breaths(word: Str) -> Breaths? { Breaths.of(try word.parse_digits(10)) }
 
 pub proof fn can_be_finished(entry: Puzzle) { claim not entry.start.is_lost() }
 

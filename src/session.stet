@@ -6,7 +6,7 @@ import ./hint
 import ./notation { NotationError }
 import ./picture
 import ./position { Move, Position }
-import ./puzzles { Lakes, Number }
+import ./puzzles { Breaths, Lakes, Number }
 import ./words
 
 pub type Session {
@@ -19,7 +19,12 @@ pub type Session {
   // The game is on one of these lakes, under its own number, and only they are ever marked.
   claim @game.number <= @lakes.size and @game.puzzle == @lakes[@game.number - 1]
   claim every lake in @glazed { lake <= @lakes.size }
-  claim every pub method { @lakes == old @lakes }
+
+  // The lakes stay the same but for their breaths. `reply` says when those change.
+  claim every pub method {
+    @lakes.size == (old @lakes).size
+      and every at, puzzle in @lakes { puzzle.is_same_lake((old @lakes)[at]) }
+  }
 
   // A win is never left unmarked, even one that an undo could bring back.
   claim if @game.position.is_won() or any earlier in @game.past { earlier.is_won() } {
@@ -102,6 +107,9 @@ pub fn Session.reply(edit self, line: Str) -> Text {
     @game.is_start_of(@lakes, number)
   }
 
+  // Only setting the breaths changes a lake.
+  claim if not (command.parse(line, last) returns :set_breaths(_)) { @lakes == old @lakes }
+
   // Next starts the nearest other lake that isn't glazed. If there's none, it changes nothing.
   claim if command.parse(line, last) returns :next_lake {
     if every lake in 1..=last { lake == was.number or @glazed.has(lake) } {
@@ -145,6 +153,7 @@ pub fn Session.reply(edit self, line: Str) -> Text {
     :moves(moves) => @play(moves)
     :undo(count) => @undo(count)
     :restart => @begin(@game.number)
+    :set_breaths(breaths) => @set_breaths(breaths)
     :hint => words.advice(hint.for_game(@game))
     :next_lake => @begin_next()
     :go_to_lake(number) => @begin(number)
@@ -193,6 +202,16 @@ fn Session.undo(edit self, count: Count) -> Text {
 
 fn Session.begin(edit self, lake: Number) -> Text {
   @game = Game.new(@lakes, lake)
+  @overview()
+}
+
+fn Session.set_breaths(edit self, breaths: Breaths) -> Text {
+  puzzle = @game.puzzle.with_breaths(breaths) catch refusal {
+    return words.breaths_refused(@game.puzzle.name, breaths, refusal)
+  }
+
+  @lakes[@game.number - 1] = puzzle
+  @game = Game.new(@lakes, @game.number)
   @overview()
 }
 

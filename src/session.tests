@@ -106,6 +106,39 @@ test "among other words, r and q are like any unknown word" {
     == last_reply(1, ["look"])
 }
 
+test "setting the breaths replies as restart does and forgets the moves, even with the same number" {
+  breaths = each(3, 5, 99)
+  line = "breaths {breaths}"
+  expected = last_reply(1, ["restart"]).replace("3 of 3", "{breaths} of {breaths}")
+  expect last_reply(1, ["be e", line]) == expected
+  expect last_reply(1, ["be e bs s bw", line]) == expected
+  expect last_reply(1, [line, "be", "restart"]) == expected
+  expect last_reply(1, [line, "lake 12", each("next", "lake 1")]) == expected
+  expect last_reply(1, ["be e", line, "undo"]) == "There's no move to take back."
+}
+
+test "too few breaths are refused, and cost neither the moves nor the number that was set" {
+  var session = Session.new(puzzles.all, 1)
+  for line in ["look", "breaths 7", "be e", "bs s bw"] {
+    _ = session.reply(line)
+    before = copy session
+    expect session.reply("breaths 2")
+      == "Horseshoe Creek can't be finished with 2 breaths, so nothing has changed."
+    expect session.reply("breaths 1").contains("with 1 breath, so")
+    expect session == before
+  }
+}
+
+test "a number that can't be settled is refused, and isn't called too few" {
+  known = puzzles.puzzle("Long Reach", "", 20, "be e be", "D . . ~ ~ ~")
+  var session = Session.new([puzzles.Puzzle.new(known.name, "", known.start, known.solution, 0)], 1)
+  _ = session.reply("be")
+  before = copy session
+  expect session.reply("breaths 1")
+    == "Long Reach is too hard to check with 1 breath, so nothing has changed."
+  expect session == before
+}
+
 fn solution_of(lake: BuiltIn) -> Text { notation.write_moves(twelve.numbered(lake).solution) }
 
 test "the list marks the lakes that were won, and the one in play" {

@@ -5,7 +5,7 @@ import ./hint { Hint }
 import ./lake { Square }
 import ./notation { NotationError }
 import ./position { Move, Position, Refusal }
-import ./puzzles { Lakes, Number }
+import ./puzzles { Breaths, BreathsRefusal, Lakes, Number, max_breaths }
 
 pub const welcome = """
   THE DRAGON GLAZES THE LAKE
@@ -25,6 +25,7 @@ pub const help = """
     n e s w       slide that way; several moves fit on a line, as in: be e bs
     undo [N]      take back the last move, or the last N
     restart       begin this lake again
+    breaths N     begin this lake again with N breaths
     hint          ask an otter for the next breath, or where you went wrong
     next          go on to the next lake that isn't glazed
     lakes         list the lakes; lake N goes to one
@@ -127,6 +128,15 @@ pub fn too_few_moves(made: Int) -> Text {
   "You've only made {moves(made)} on this lake."
 }
 
+pub fn breaths_refused(name: Str, breaths: Breaths, refusal: BreathsRefusal) -> Text {
+  complaint = match refusal {
+    :too_few => "can't be finished"
+    :too_hard_to_check => "is too hard to check"
+  }
+
+  "{name} {complaint} with {breaths.with_noun("breath", "breaths")}, so nothing has changed."
+}
+
 pub fn advice(hint: Hint) -> Text {
   match hint {
     :already_won => "There's nothing left to freeze here."
@@ -140,6 +150,8 @@ pub fn advice(hint: Hint) -> Text {
 pub fn bad_number(kind: BadNumber, lake_count: Number) -> Text {
   match kind {
     :undo_count => "How many moves? Type undo, or undo and a number, as in: undo 3"
+    :breaths =>
+      "How many breaths? Type breaths and a number from 1 to {max_breaths}, as in: breaths 20"
     :lake => "The lakes are numbered from 1 to {lake_count}."
   }
 }
