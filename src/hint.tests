@@ -24,7 +24,17 @@ test "after any play, hints finish the lake with one undo at most" (
 ) {
   set_time_limit(120s)
 
-  var game = Game.new(puzzles.all, lake)
+  expect_hints_finish(Game.new(puzzles.all, lake), moves)
+}
+
+test "hints do the same with breaths to spare" (lake: BuiltIn, spare: u8, moves: List<Move>) {
+  set_time_limit(120s)
+
+  puzzle = twelve.numbered(lake)
+  expect_hints_finish(Game.new([puzzle.with_breaths(puzzle.start.breaths + spare)], 1), moves)
+}
+
+fn expect_hints_finish(take game: Game, moves: [Move]) {
   for move in moves {
     game.play(move) catch _ {}
   }

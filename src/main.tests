@@ -394,3 +394,236 @@ test "a file that can't be read is named" with scenarios {
       == CommandResult { exit_code: 1, stderr: "glaze: \"missing.txt\": no such file or folder\n" }
   })
 }
+
+// `said` is all that's printed after the welcome and the help, less the drawings and blank lines.
+fn expect_said(arguments: Str, input: Str, said: Str) {
+  result = run_command(arguments, input: input)
+  expect result.exit_code == 0 and result.stderr == ""
+  lines = result.stdout.trim_prefix("{words.welcome}\n\n{words.help}").lines()
+  expect lines.filter(line => not line.is_empty() and not line.starts_with("  #")).join("\n")
+    == said
+}
+
+test "the status, a restart and the list go by the breaths that were set" with scenarios {
+  input = "be e\nbreaths 5\nundo\nbe\nrestart\nlakes\nhelp\n"
+  said = """
+    Lake 1 of 12: Horseshoe Creek
+    Breathe east with be, then slide along your new ice with e.
+    Breaths left: 3 of 3. Water left: 9.
+    The dragon breathes east and freezes 3 squares.
+    The dragon slides 3 squares east and flumps into the snowy bank.
+    Breaths left: 2 of 3. Water left: 6.
+    Lake 1 of 12: Horseshoe Creek
+    Breathe east with be, then slide along your new ice with e.
+    Breaths left: 5 of 5. Water left: 9.
+    There's no move to take back.
+    The dragon breathes east and freezes 3 squares.
+    Breaths left: 4 of 5. Water left: 6.
+    Lake 1 of 12: Horseshoe Creek
+    Breathe east with be, then slide along your new ice with e.
+    Breaths left: 5 of 5. Water left: 9.
+    >  1  Horseshoe Creek   5 breaths
+       2  The Crossing      4 breaths
+       3  Two Stones        5 breaths
+       4  Otter Pool        5 breaths
+       5  Willow Pond       6 breaths
+       6  Heron's Rest      7 breaths
+       7  Moon Mirror       8 breaths
+       8  The Holt          9 breaths
+       9  Troll's Teeth    10 breaths
+      10  Castle Moat      11 breaths
+      11  Longwater        12 breaths
+      12  Dawn Mere        12 breaths
+    A breath freezes the water in the three squares ahead, but can't reach past a
+    bank or a rock. On ice the dragon can't stop: it slides until it meets a bank,
+    a rock or open water. Slides are free.
+      D dragon   ~ water   . ice   o otter hole   ^ rock   # bank
+      bn be bs bw   breathe north (up), east, south or west
+      n e s w       slide that way; several moves fit on a line, as in: be e bs
+      undo [N]      take back the last move, or the last N
+      restart       begin this lake again
+      breaths N     begin this lake again with N breaths
+      hint          ask an otter for the next breath, or where you went wrong
+      next          go on to the next lake that isn't glazed
+      lakes         list the lakes; lake N goes to one
+      look, help, quit
+    """
+
+  with_game(() => expect_said("", input, said))
+}
+
+test "a lake keeps its breaths while another is played" with scenarios {
+  input = "  BREATHS   99 \nlake 1\nbe e bs s bw\nnext\nlakes\n"
+  said = """
+    Lake 2 of 12: The Crossing
+    Open water stops a slide. Don't freeze your brake until you've used it.
+    Breaths left: 4 of 4. Water left: 9.
+    Lake 2 of 12: The Crossing
+    Open water stops a slide. Don't freeze your brake until you've used it.
+    Breaths left: 99 of 99. Water left: 9.
+    Lake 1 of 12: Horseshoe Creek
+    Breathe east with be, then slide along your new ice with e.
+    Breaths left: 3 of 3. Water left: 9.
+    The dragon breathes east and freezes 3 squares.
+    The dragon slides 3 squares east and flumps into the snowy bank.
+    The dragon breathes south and freezes 3 squares.
+    The dragon slides 3 squares south and flumps into the snowy bank.
+    The dragon breathes west and freezes 3 squares.
+    Breaths left: 0 of 3. Water left: 0.
+    Horseshoe Creek is glazed from bank to bank! Type next for another lake.
+    Lake 2 of 12: The Crossing
+    Open water stops a slide. Don't freeze your brake until you've used it.
+    Breaths left: 99 of 99. Water left: 9.
+       1  Horseshoe Creek   3 breaths  glazed
+    >  2  The Crossing     99 breaths
+       3  Two Stones        5 breaths
+       4  Otter Pool        5 breaths
+       5  Willow Pond       6 breaths
+       6  Heron's Rest      7 breaths
+       7  Moon Mirror       8 breaths
+       8  The Holt          9 breaths
+       9  Troll's Teeth    10 breaths
+      10  Castle Moat      11 breaths
+      11  Longwater        12 breaths
+      12  Dawn Mere        12 breaths
+    """
+
+  with_game(() => expect_said("2", input, said))
+}
+
+test "a glazed lake stays glazed, and its breaths can be set again or put back" with scenarios {
+  input = "be e bs s bw\nbreaths 04\nlakes\nbe e\nbreaths 4\nundo\nbreaths 3\n"
+  said = """
+    Lake 1 of 12: Horseshoe Creek
+    Breathe east with be, then slide along your new ice with e.
+    Breaths left: 3 of 3. Water left: 9.
+    The dragon breathes east and freezes 3 squares.
+    The dragon slides 3 squares east and flumps into the snowy bank.
+    The dragon breathes south and freezes 3 squares.
+    The dragon slides 3 squares south and flumps into the snowy bank.
+    The dragon breathes west and freezes 3 squares.
+    Breaths left: 0 of 3. Water left: 0.
+    Horseshoe Creek is glazed from bank to bank! Type next for another lake.
+    Lake 1 of 12: Horseshoe Creek
+    Breathe east with be, then slide along your new ice with e.
+    Breaths left: 4 of 4. Water left: 9.
+    >  1  Horseshoe Creek   4 breaths  glazed
+       2  The Crossing      4 breaths
+       3  Two Stones        5 breaths
+       4  Otter Pool        5 breaths
+       5  Willow Pond       6 breaths
+       6  Heron's Rest      7 breaths
+       7  Moon Mirror       8 breaths
+       8  The Holt          9 breaths
+       9  Troll's Teeth    10 breaths
+      10  Castle Moat      11 breaths
+      11  Longwater        12 breaths
+      12  Dawn Mere        12 breaths
+    The dragon breathes east and freezes 3 squares.
+    The dragon slides 3 squares east and flumps into the snowy bank.
+    Breaths left: 3 of 4. Water left: 6.
+    Lake 1 of 12: Horseshoe Creek
+    Breathe east with be, then slide along your new ice with e.
+    Breaths left: 4 of 4. Water left: 9.
+    There's no move to take back.
+    Lake 1 of 12: Horseshoe Creek
+    Breathe east with be, then slide along your new ice with e.
+    Breaths left: 3 of 3. Water left: 9.
+    """
+
+  with_game(() => expect_said("", input, said))
+}
+
+test "a mistyped breaths line changes nothing, and breath s still breathes" with scenarios {
+  input = "be e\nbreaths\nbreaths 0\nbreaths 100\nbreaths +5\nbreaths south\n"
+    + "breaths 99999999999999999999\nbreaths 5 be\nbs breaths 5\nbreath 5\nbreath s\nundo 3\n"
+  said = """
+    Lake 1 of 12: Horseshoe Creek
+    Breathe east with be, then slide along your new ice with e.
+    Breaths left: 3 of 3. Water left: 9.
+    The dragon breathes east and freezes 3 squares.
+    The dragon slides 3 squares east and flumps into the snowy bank.
+    Breaths left: 2 of 3. Water left: 6.
+    How many breaths? Type breaths and a number from 1 to 99, as in: breaths 20
+    How many breaths? Type breaths and a number from 1 to 99, as in: breaths 20
+    How many breaths? Type breaths and a number from 1 to 99, as in: breaths 20
+    How many breaths? Type breaths and a number from 1 to 99, as in: breaths 20
+    How many breaths? Type breaths and a number from 1 to 99, as in: breaths 20
+    How many breaths? Type breaths and a number from 1 to 99, as in: breaths 20
+    The dragon tilts its head. Type help to see the words that it knows.
+    The dragon tilts its head. Type help to see the words that it knows.
+    Which way? Add north, east, south or west.
+    The dragon breathes south and freezes 3 squares.
+    Breaths left: 1 of 3. Water left: 3.
+    Took back 3 moves.
+    Breaths left: 3 of 3. Water left: 9.
+    """
+
+  with_game(() => expect_said("", input, said))
+}
+
+test "a file's lakes can be given fewer breaths, and a win with them counts" with scenarios {
+  file = "lake: Mill Pond\nintro: Mind the corner.\nbreaths: 20\nD ~ ~ ~\n# # # ~\n\n"
+    + "lake: Puddle\nbreaths: 9\nD~\n"
+  input = "breaths 2\nhint\nbe e bs\nnext\nbreaths 1\nbe\nlakes\n"
+  said = """
+    Lake 1 of 2: Mill Pond
+    Mind the corner.
+    Breaths left: 20 of 20. Water left: 4.
+    Lake 1 of 2: Mill Pond
+    Mind the corner.
+    Breaths left: 2 of 2. Water left: 4.
+    An otter whispers that it can still be done. Try: be
+    The dragon breathes east and freezes 3 squares.
+    The dragon slides 3 squares east and flumps into the snowy bank.
+    The dragon breathes south and freezes 1 square.
+    Breaths left: 0 of 2. Water left: 0.
+    Mill Pond is glazed from bank to bank! Type next for another lake.
+    Lake 2 of 2: Puddle
+    Breaths left: 9 of 9. Water left: 1.
+    Lake 2 of 2: Puddle
+    Breaths left: 1 of 1. Water left: 1.
+    The dragon breathes east and freezes 1 square.
+    Breaths left: 0 of 1. Water left: 0.
+    Puddle is glazed from bank to bank!
+    The sun comes up, and every lake in the valley shines like glass. The otters
+    are already sliding. The dragon, very proud and a little bruised, falls asleep.
+       1  Mill Pond         2 breaths  glazed
+    >  2  Puddle            1 breath   glazed
+    """
+
+  with_game(() => {
+    write_file("mine.txt", file)
+    expect_said("--lakes mine.txt", input, said)
+  })
+}
+
+test "a spare breath turns a dead end into a way to win" with scenarios {
+  file = "lake: Long Reach\nD..~~~\n"
+  input = "be\nhint\nbreaths 2\nbe e\nhint\nbe\nlakes\n"
+  said = """
+    Lake 1 of 1: Long Reach
+    Breaths left: 1 of 1. Water left: 3.
+    The dragon breathes east and freezes 1 square.
+    Breaths left: 0 of 1. Water left: 2.
+    The dragon is out of breath, with water still open. Type undo, restart or hint.
+    An otter shakes its head: it can't be done from here. Try: undo 1
+    Lake 1 of 1: Long Reach
+    Breaths left: 2 of 2. Water left: 3.
+    The dragon breathes east and freezes 1 square.
+    The dragon slides 3 squares east and teeters at the water's edge.
+    Breaths left: 1 of 2. Water left: 2.
+    An otter whispers that it can still be done. Try: be
+    The dragon breathes east and freezes 2 squares.
+    Breaths left: 0 of 2. Water left: 0.
+    Long Reach is glazed from bank to bank!
+    The sun comes up, and every lake in the valley shines like glass. The otters
+    are already sliding. The dragon, very proud and a little bruised, falls asleep.
+    >  1  Long Reach        2 breaths  glazed
+    """
+
+  with_game(() => {
+    write_file("mine.txt", file)
+    expect_said("--lakes mine.txt", input, said)
+  })
+}

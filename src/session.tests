@@ -244,12 +244,24 @@ test "help repeats the rules, and a bad number is explained for its own command"
   expect last_reply(1, ["lake 13"]) == "The lakes are numbered from 1 to 12."
 }
 
-type Typed = move(Move) | undo(u8) | restart | hint | next | lake(u8) | lakes | help | r | q
+type Typed =
+  | move(Move)
+  | undo(u8)
+  | restart
+  | breaths(u8)
+  | hint
+  | next
+  | lake(u8)
+  | lakes
+  | help
+  | r
+  | q
 
 fn Typed.line(self) -> Text {
   match self {
     :move(move) => notation.write_moves([move])
     :undo(count) => "undo {count % 4}"
+    :breaths(count) => "breaths {count}"
     :lake(number) => "lake {number % 14}"
     else => "{self}"
   }
@@ -265,7 +277,12 @@ test "any run of commands is understood, and every reply fits 80 columns" (lines
 }
 
 // The session again, as a plain list of positions.
-type Model { lake: BuiltIn, positions: List<Position>, won: List<BuiltIn> = [] }
+type Model {
+  lake: BuiltIn,
+  positions: List<Position>,
+  won: List<BuiltIn> = [],
+  chosen_breaths: Map<BuiltIn, Size> = Map(),
+}
 
 // Random moves seldom win, so `solve` types a lake's solution, less a few moves at its end.
 type Step =
@@ -273,6 +290,7 @@ type Step =
   | solve(Few)
   | undo(Few)
   | restart
+  | breaths(Asked)
   | next
   | lake(BuiltIn)
   | hint
@@ -282,13 +300,18 @@ type Step =
 
 type Moves = List<Move> where 1 <= it.size <= 6
 type Few = Int where 0 <= it <= 2
+type Asked = Int where 0 <= it <= 100
 type Steps = List<Step> where it.size <= 20
 
 fn Model.position(self) -> read Position { @positions[@positions.size - 1] }
 
+fn Model.breaths_of(self, lake: BuiltIn) -> Size {
+  @chosen_breaths.get(lake) else puzzles.all[lake - 1].start.breaths
+}
+
 fn Model.begin(edit self, lake: BuiltIn) {
   @lake = lake
-  @positions = [puzzles.all[lake - 1].start]
+  @positions = [puzzles.all[lake - 1].start.with_breaths(@breaths_of(lake))]
 }
 
 fn Model.play(edit self, moves: [Move]) -> Text {
@@ -318,6 +341,15 @@ fn Model.act(edit self, step: Step) -> Text {
       return "lake {lake}"
     }
     :restart => @begin(@lake)
+    :breaths(count) => {
+      // Each of the twelve comes with the fewest breaths that finish it.
+      if puzzles.all[@lake - 1].start.breaths <= count <= 99 {
+        @chosen_breaths[@lake] = count
+        @begin(@lake)
+      }
+
+      return "breaths {count}"
+    }
     :next => {
       numbers = List.filled_by(puzzles.all.size, index => index + 1)
       others = numbers[@lake..] + numbers[..@lake - 1]
@@ -369,6 +401,7 @@ test "what the player sees agrees with a plain model" (first: BuiltIn, steps: St
     expect list.size == puzzles.all.size
     for index, line in list {
       expect line.starts_with(">") == (index + 1 == model.lake)
+      expect line.contains(" {model.breaths_of(index + 1)} breaths")
       expect line.ends_with("glazed") == model.won.has(index + 1)
     }
   }
