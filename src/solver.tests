@@ -85,3 +85,52 @@ test "no hint on a copy of the twelve lakes can reach the limit, whatever was pl
 
   expect stops <= max_stops
 }
+
+// Stops that slides connect. A search that fails from one of them remembers them all.
+type StopGroup { lake: Lake, dragons: List<Spot> }
+
+// Each group that the dragon can be in at the start or after a breath, with every number of breaths
+// that it can have spent by then.
+fn groups_from(start: Position) -> Map<StopGroup, List<Int>> {
+  var groups = Map<StopGroup, List<Int>>(), waiting: List<Position> = [start]
+  while waiting.pop() is some(position) {
+    stops = stops_from(position)
+    dragons = stops.map(stop => stop.position.dragon).sorted_by(spot => (spot.row, spot.column))
+    edit counts = groups.get_or_insert(StopGroup { lake: position.lake, dragons }, [])
+    spent = start.breaths - position.breaths
+    if counts.has(spent) { continue }
+    counts.push(spent)
+
+    for stop in stops {
+      for direction in Direction.all {
+        waiting.push(stop.position.after(:breathe(direction)) catch _ { continue })
+      }
+    }
+  }
+
+  groups
+}
+
+// With spare breaths, the sum above is too loose. But a hint tries a group at most once for each
+// number of breaths that's enough for its water, and all those over one a square count as the same.
+test "nor can a hint reach it with any other number of breaths" {
+  set_time_limit(120s)
+
+  start = puzzles.all[each(0..puzzles.all.size)].start
+  groups = groups_from(start.with_breaths(99))
+    .map((group, counts) => (group.lake.water_left(), group.dragons.size, copy counts))
+
+  // A hint also searches from where the player slid to. Between two breaths, that's at most once
+  // from each square, with a stop on each square.
+  after_slides = (start.lake.water_left() + 1).pow(3)
+
+  for given in start.breaths..=99 {
+    var stops = after_slides
+    for (water, size, counts) in groups {
+      stops += size * counts.count(spent => given - spent < water <= 3 * (given - spent))
+      if counts.any(spent => given - spent >= water) { stops += size }
+    }
+
+    expect stops <= max_stops
+  }
+}

@@ -62,6 +62,12 @@ printf 'be e bw w\nhint\nundo 4\nhint\n' | timeout 30 "$PROGRAM" --lakes sea.txt
 expect_text "The otters can't tell from here."
 expect_text 'it can still be done'
 
+# And it ends the check of a lower number of breaths, which then costs no moves.
+printf 'breaths 60\nbe e\nbreaths 36\nundo 2\n' | timeout 30 "$PROGRAM" --lakes sea.txt > out
+expect_text 'Sea is too hard to check with 36 breaths, so nothing has changed.'
+expect_text 'Took back 2 moves.'
+expect_text 'Breaths left: 60 of 60.'
+
 # A full file of the hardest built-in lake, each in a wide border of bank.
 bank=$(yes '#' | head -n 5000 | tr -d '\n')
 for number in $(seq 99); do
