@@ -136,7 +136,7 @@ pub proof fn still_lost(lost: Position, other: Position) {
   }
 }
 
-proof fn same_moves_win(from: Position, other: Position, moves: [Move]) {
+pub proof fn same_moves_win(from: Position, other: Position, moves: [Move]) {
   require other.lake == from.lake, other.dragon == from.dragon
   require other.breaths >= min(from.breaths, from.lake.water_count())
   decreases moves.size

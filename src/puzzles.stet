@@ -1,6 +1,6 @@
 // The lakes, from the easiest to the hardest.
 import ./notation
-import ./position { Move, Position }
+import ./position { Move, Position, same_moves_win }
 import ./solver { Solver }
 
 pub type Puzzle {
@@ -41,8 +41,20 @@ pub type BreathsRefusal = too_few | too_hard_to_check
 
 // The same lake with another number of breaths, so long as they're enough to finish it.
 pub fn Puzzle.with_breaths(self, breaths: Size) -> Puzzle {
+  claim if succeeds {
+    result.is_same_lake(self) and result.start.breaths == breaths
+  }
+
+  // A number is never called too few unless it is, and only a lake with a limit can be too hard.
+  claim if fails BreathsRefusal.too_few { @start.with_breaths(breaths).is_lost() }
+  claim if @hint_limit is none { never (fails BreathsRefusal.too_hard_to_check) }
+
+  // As many as the lake has, or more, are never refused.
+  claim if breaths >= @start.breaths { succeeds }
+
   // The known solution comes first, since a new search might reach the limit.
   start = @start.with_breaths(breaths)
+  proof if breaths >= @start.breaths { same_moves_win(@start, start, @solution) }
   if start.is_won_by(@solution) { return Puzzle { ..copy self, start } }
 
   var solver = Solver.new(@hint_limit)

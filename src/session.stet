@@ -107,6 +107,25 @@ pub fn Session.reply(edit self, line: Str) -> Text {
     @game.is_start_of(@lakes, number)
   }
 
+  // Setting the breaths begins this lake again with that many, or else changes nothing.
+  claim if command.parse(line, last) returns :set_breaths(count) {
+    if was.puzzle.with_breaths(count) returns _ {
+      @game.is_start_of(@lakes, was.number) and @game.position.breaths == count
+    } else {
+      identical(self, old self)
+    }
+  }
+
+  // It never changes any other lake, or which lakes are glazed.
+  claim if command.parse(line, last) returns :set_breaths(_) {
+    identical(@glazed, old @glazed) and every at, puzzle in @lakes {
+      if at != was.number - 1 { puzzle == (old @lakes)[at] }
+    }
+  }
+
+  // Whatever is typed, the player is never left on a lake that was hopeless from its start.
+  claim not @game.history()[0].is_lost()
+
   // Only setting the breaths changes a lake.
   claim if not (command.parse(line, last) returns :set_breaths(_)) { @lakes == old @lakes }
 
@@ -121,6 +140,11 @@ pub fn Session.reply(edit self, line: Str) -> Text {
 
   // A look shows the game as it now is, and so does every line that changes it.
   claim if command.parse(line, last) returns :look or @game != was { result.ends_with(@view()) }
+
+  // The list is made from the same lakes that a restart and the status line go by.
+  claim if command.parse(line, last) returns :list_lakes {
+    result == words.lake_list(@lakes, @game.number, @glazed)
+  }
 
   // A hint is about the game as it now is.
   claim if command.parse(line, last) returns :hint { result == words.advice(hint.for_game(@game)) }
@@ -217,6 +241,15 @@ fn Session.set_breaths(edit self, breaths: Breaths) -> Text {
 
 // Goes on to the next lake that isn't glazed, coming round to any that were passed over.
 fn Session.begin_next(edit self) -> Text {
+  spec from = (old @game).number
+  claim if every lake in 1..=@lakes.size { lake == from or @glazed.has(lake) } {
+    identical(self, old self)
+  } else {
+    @game.is_start_of(@lakes, @game.number)
+      and is_next(from, @game.number, @lakes.size, @glazed)
+      and result.ends_with(@view())
+  }
+
   for step in 1..@lakes.size {
     invariant every passed in 1..=@lakes.size {
       if 0 < passed - @game.number < step or passed + @lakes.size - @game.number < step {
