@@ -25,11 +25,17 @@ out of reach. Freeze everything but the otter holes, with the breaths that you'r
 | `n` `e` `s` `w`, or `slide north` | slide that way, which is free |
 | `be e bs` | make several moves |
 | `undo`, `undo 3`, `restart` | take moves back |
+| `breaths 20` | begin this lake again with that many breaths, from 1 to 99 |
 | `hint` | be told the moves up to the next breath, or how far back the lake could still be won |
 | `next`, `lakes`, `lake 6` | choose a lake |
 | `look`, `help`, `quit` | see the lake, see the rules, stop |
 
 `restart` and `quit` can't be undone, so they take the whole word. A lone `r` or `q` only says so.
+
+A lake keeps the breaths that you set until you set others or the program ends, and a win with them
+counts. Every lake can be finished, so a number that's too few is refused, and you keep your moves:
+`Horseshoe Creek can't be finished with 2 breaths, so nothing has changed.` Each of the twelve already
+comes with the fewest that will do.
 
 The lakes are in src/puzzles.stet, beside their solutions, so don't look if you mean to play.
 
@@ -64,10 +70,10 @@ Every lake is checked before play. At the first faulty one, the game exits with 
 mend, as in `glaze: line 7: Crossroads needs 4 breaths`. It also exits with 2 if the file has no
 lakes or lacks the starting one, and with 1 if it can't be read.
 
-**The search's limit.** Checking one lake, or giving one hint on it, tries breaths from at most
-1,500,000 positions. That's the same on every machine, and took under three seconds on the slowest
-lakes that we found. Past it, the lake `is too hard to check`, or the hint says `The otters can't
-tell from here.` The twelve lakes never reach it.
+**The search's limit.** Checking one lake, giving one hint on it or lowering its breaths tries breaths
+from at most 1,500,000 positions. That's the same on every machine, and took under three seconds on
+the slowest lakes that we found. Past it, the lake or the lower number is refused as `too hard to
+check`, or the hint says `The otters can't tell from here.` The twelve lakes never reach it.
 
 It usually allows about 30 squares of water (6 by 6) if the game has to find the fewest breaths, and
 about 40 (7 by 7) if you state plenty. Water that's scattered over a lot of ice is harder.
@@ -94,7 +100,7 @@ Proved of hints, in any game on any lake:
 
 Proved of your own lakes, from the squares and the breaths that were read:
 - Any lake that the game lets you play has water, and can be finished with its breaths.
-- Those are the breaths that you gave. Where you gave none, it can't be finished with fewer.
+- It starts with the breaths that you gave. Where you gave none, it can't be finished with fewer.
 - The check finds that a lake can't be finished only if no number of breaths will do. It finds that
   one needs K breaths only if you gave fewer, and K is the fewest that will do.
 - All else that's proved here holds on your lakes as on the twelve.
@@ -103,10 +109,19 @@ Proved of the session, for whatever command a line is read as:
 - Every game is a chain of allowed moves from its lake's start.
 - A line's moves are played in order up to the first refusal, and none after it.
 - Undo takes back just that many moves, or none if there aren't that many.
-- A restart or a choice of lake gives that lake's own start and breaths. `next` does so for the
-  first lake after this one that isn't glazed, and changes nothing if there's no other.
+- A restart or a choice of lake gives that lake's own start and its present breaths. `next` does so
+  for the first lake after this one that isn't glazed, and changes nothing if there's no other.
 - A hint, a look, the list, help and a line that isn't understood change nothing.
 - A lake is marked glazed when it's won and never before, and stays marked.
+
+Proved of setting the breaths, for whatever number a line is read as:
+- It begins this lake again with just that many, or else changes nothing. The lake can still be
+  finished from its start.
+- It never changes a lake's starting squares, any other lake, or which lakes are glazed.
+- No other command changes the breaths that a lake has, and the status line and a restart go by them.
+  The list is made from the same lakes, but that it prints their breaths is only tested.
+- A number is found too few only if no moves could win with it, and too hard to check only on a lake
+  that has a search limit. As many as the lake has, or more, are never refused.
 
 Proved of a stray key, from the line's text, in any game:
 - A line that is only `r` or `q`, in either case and with any spaces around it, changes nothing. Your
@@ -136,10 +151,10 @@ Only tested:
   read back from a simulated terminal.
 - The account of each move and refusal, which is compared with the drawing that came before it.
 - All other wording: the opening, the help, a hint's sentence, the list of lakes, the replies to `r`
-  and `q`, and what `next` says when there's no other lake.
+  and `q`, the refusals of `breaths`, and what `next` says when there's no other lake.
 - That none of the twelve can be finished with fewer breaths, and that following hints to the end
   wins them.
 - Reading a file of lakes, which line a fault is on, and turning the check's finding into a message.
 - That a search gives up at its limit and no sooner, and that the twelve stay under it when they're
-  copied to a file, in the check and in a hint after any moves.
+  copied to a file, in the check, in `breaths N` and in a hint after any moves, with any breaths.
 - Reading input, printing replies, NO_COLOR and the exit codes.
