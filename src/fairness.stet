@@ -70,7 +70,7 @@ fn with_fewest_breaths(edit solver: Solver, drawn: Position) -> (Position, List<
 
     start = drawn.with_breaths(breaths)
     if solver.solve(start) is some(moves) { return (start, moves) }
-    proof lost_with_fewer(start)
+    proof lost_with_fewer(start)  // What's lost with this count is lost with any smaller one.
   }
 
   (plenty, any_way)

@@ -56,7 +56,8 @@ pub fn for_game(game: Game) -> Hint {
     if earlier_way is not none { return :undo(game.past.size - index) }
   }
 
-  // This is never reached, since the game began at a start that has a solution.
+  // This is never reached, since the game began at a start that has a solution, even if the player
+  // set its breaths.
   prove false by { puzzles.can_be_finished(game.puzzle) }
   panic("every lake can be finished from its start")
 }
