@@ -27,9 +27,10 @@
     stay.
 14. No line of a single character ends the game or loses more than one move.
 15. The game never says that a lake can't be finished, or needs more breaths, unless that's true.
-16. Every rule of the twelve lakes holds on mine, except that a hint may say that it can't tell.
-17. Checking a lake, or a hint on one of mine, stops after a fixed amount of searching. The twelve
-    never reach it, built in or copied to a file, with their breaths or without.
+16. Every rule of the twelve lakes holds on mine, except that a hint may say that it can't tell, and
+    a lower number of breaths may be too hard to check.
+17. Checking a lake, or a hint or `breaths N` on one of mine, stops after a fixed amount of searching.
+    The twelve never reach it, built in or copied to a file, with any breaths or with none stated.
 18. The status line, the list and a restart always agree on how many breaths a lake has.
 19. Setting the breaths never changes a lake's starting squares, any other lake, or which lakes are
     glazed.
