@@ -80,6 +80,13 @@ about 40 (7 by 7) if you state plenty. Water that's scattered over a lot of ice 
 
 ## What's proved, checked and tested
 
+The proofs cover what the game decides. Unless a rule below says otherwise, reading what you type and
+putting the answer into words are only tested.
+
+On your own lakes, a search may give up, with `too hard to check` or `The otters can't tell from
+here.` Its other answers are proved true, but that it gives up only at its limit is only tested. More
+breaths can make a search harder, so a hint may give up even before your first move.
+
 Proved, for any lake and any move:
 - Ice never thaws. All that a move can do to a square is turn water to ice, so otter holes stay open.
 - A slide crosses only ice and ends at the first obstacle. It's refused only if the dragon can't
@@ -93,19 +100,19 @@ Proved, for any lake and any move:
 
 Proved of hints, in any game on any lake:
 - A hint's moves are the start of a way to win, up to its first breath.
-- Unless it can't tell, a hint finds that it can't be done exactly when no moves, however many, could
-  win.
-- Its undo count is the fewest after which the lake can be won, and there's always such a count.
-- It can always tell on a lake that has no search limit. That the built-in twelve have none is tested.
+- Unless it gives up, a hint tells you to go back exactly when you can no longer win.
+- It has you take back the fewest moves that let you win again.
+- It never gives up on a lake that has no search limit. That the built-in twelve have no limit is only
+  tested.
 
 Proved of your own lakes, from the squares and the breaths that were read:
 - Any lake that the game lets you play has water, and can be finished with its breaths.
 - It starts with the breaths that you gave. Where you gave none, it can't be finished with fewer.
-- The check finds that a lake can't be finished only if no number of breaths will do. It finds that
-  one needs K breaths only if you gave fewer, and K is the fewest that will do.
+- A lake is refused with `can't be finished` only if no number of breaths will do.
+- It's refused with `needs K breaths` only if you gave fewer, and K is the fewest that will do.
 - All else that's proved here holds on your lakes as on the twelve.
 
-Proved of the session, for whatever command a line is read as:
+Proved of the commands:
 - Every game is a chain of allowed moves from its lake's start.
 - A line's moves are played in order up to the first refusal, and none after it.
 - Undo takes back just that many moves, or none if there aren't that many.
@@ -114,16 +121,17 @@ Proved of the session, for whatever command a line is read as:
 - A hint, a look, the list, help and a line that isn't understood change nothing.
 - A lake is marked glazed when it's won and never before, and stays marked.
 
-Proved of setting the breaths, for whatever number a line is read as:
-- It begins this lake again with just that many, or else changes nothing. The lake can still be
+Proved of `breaths N`:
+- It begins this lake again with N breaths, or else changes nothing. The lake can still be
   finished from its start.
 - It never changes a lake's starting squares, any other lake, or which lakes are glazed.
 - No other command changes the breaths that a lake has, and the status line and a restart go by them.
-  The list is made from the same lakes, but that it prints their breaths is only tested.
-- A number is found too few only if no moves could win with it, and too hard to check only on a lake
-  that has a search limit. As many as the lake has, or more, are never refused.
+  That the list shows the same number is only tested.
+- A number is refused as too few only if you couldn't win with it, and as too hard to check only on a
+  lake that has a search limit.
+- The lake's present number, or a higher one, is never refused.
 
-Proved of a stray key, from the line's text, in any game:
+Proved of a stray key, including how the line is read:
 - A line that is only `r` or `q`, in either case and with any spaces around it, changes nothing. Your
   position, the moves that you can take back and your glazed lakes all stay, and play goes on.
 - No line of a single character ends the game, changes lakes or loses more than the last move.
@@ -150,11 +158,12 @@ Only tested:
 - Turning the layout into text, and which symbol and color each square has. The colored drawing is
   read back from a simulated terminal.
 - The account of each move and refusal, which is compared with the drawing that came before it.
-- All other wording: the opening, the help, a hint's sentence, the list of lakes, the replies to `r`
-  and `q`, the refusals of `breaths`, and what `next` says when there's no other lake.
+- All other wording: the opening, the help, a hint's moves or count as they're printed, the list of
+  lakes, the replies to `r` and `q`, the refusals of `breaths`, and what `next` says when there's no
+  other lake.
 - That none of the twelve can be finished with fewer breaths, and that following hints to the end
   wins them.
 - Reading a file of lakes, which line a fault is on, and turning the check's finding into a message.
-- That a search gives up at its limit and no sooner, and that the twelve stay under it when they're
-  copied to a file, in the check, in `breaths N` and in a hint after any moves, with any breaths.
+- That a search stops at its limit, and that the twelve never reach it when they're copied to a file,
+  whatever your moves and breaths.
 - Reading input, printing replies, NO_COLOR and the exit codes.
