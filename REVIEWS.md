@@ -48,3 +48,40 @@ lake, put `lake: X`, any `breaths:` line and then each row on a line of its own.
    and the glazed marks go when the program ends.
 6. **Two good files can't always be joined.** If the second begins with a byte order mark, its `lake:`
    line looks right, but is refused with `use only lake:, intro: and breaths:, in lower case`.
+
+## 2027-01-08, at 7552683: one small bug
+
+### Bug: a file saved as UTF-16 is told to mend the wrong thing
+
+    printf 'lake: Puddle\nD~\n' | iconv -t UTF-16 > tmp/mine.txt
+    tmp/main --lakes tmp/mine.txt
+
+Windows PowerShell's `>` and Notepad's "Unicode" write such files, so a friend could send one.
+- **The right answer** is `glaze: line 1: save the file as UTF-8 text`, which a first line in Latin-1
+  already gets. README.md says that the game "says what to mend", and only the encoding is wrong.
+- **The game said** `glaze: line 1: begin a lake with lake: and its name`. In an editor, line 1 does
+  just that, and typing it again won't help. The line number and the exit code of 2 are right.
+
+### Also tried, with no bug found
+- Changing 10 by 10 lakes a few squares at a time to make their check slower, in three runs of nine
+  minutes. The worst took 2.6 s, within README.md's three, and none used over 210 MB.
+- Following hints on 278 random lakes from 6 by 6 to 8 by 8, many after random moves. On 24, the first
+  hint couldn't tell. The other 254 were won, and no hint gave up partway.
+- Every number of breaths from 99 down to 1 on each of the twelve, with a hint after each.
+- A hint and an undo after a million moves. Each whole session took under 3 s.
+- Names with quotes, accents, emoji and other scripts, and names and intros that look like keywords.
+- Overwriting and deleting the file during play. On a terminal: stopping and resuming, a resize
+  signal, Ctrl-D within a line, non-blocking input and TERM=dumb.
+
+### For the owner to decide
+The six cases above still stand, since the code hasn't changed. These are smaller.
+
+1. **A second `--lakes` silently replaces the first.** `--lakes a.txt --lakes b.txt` plays only b.txt.
+2. **Morning can come over open water.** Win every lake, type `breaths 5` or another allowed number to
+   play one again, and then `next`. The game says that every lake "shines like glass", as it goes by
+   the glazed marks.
+3. **Some names are shown badly.** A wide one, such as `琵琶湖`, pushes its breaths and `glazed` out of
+   their columns in the list. An invisible direction mark, as pasted text can have, is allowed in a
+   name, but a fault spells it out: `Pond\xe2\x80\x8e needs 2 breaths`.
+4. **A no-break space isn't a space.** A pasted drawing that has one looks right, but is refused with
+   `a row can hold only D ~ . o ^ # and spaces`.
