@@ -627,3 +627,57 @@ test "a spare breath turns a dead end into a way to win" with scenarios {
     expect_said("--lakes mine.txt", input, said)
   })
 }
+
+const delta = """
+  lake: Delta
+  breaths: 17
+  .D.#~.~~~.
+  #~#o~.~~~o
+  #~#o~~~~~.
+  #~~~~~oo~.
+  ##oo~~o.~~
+  oooo~~oo~~
+  o~~~~~~~~~
+  o~ooo~oo~~
+  o~oooooo~~
+  o~oo.~~~~~
+  """
+
+test "more breaths don't take the hints away" with scenarios {
+  said = """
+    Lake 1 of 1: Delta
+    Breaths left: 17 of 17. Water left: 51.
+    An otter whispers that it can still be done. Try: bs
+    Lake 1 of 1: Delta
+    Breaths left: 99 of 99. Water left: 51.
+    An otter whispers that it can still be done. Try: bs
+    The dragon breathes south and freezes 3 squares.
+    Breaths left: 98 of 99. Water left: 48.
+    An otter whispers that it can still be done. Try: s be
+    """
+
+  with_game(() => {
+    write_file("mine.txt", delta)
+    expect_said("--lakes mine.txt", "hint\nbreaths 99\nhint\nbs\nhint\n", said)
+  })
+}
+
+test "a hint leads back from a dead end to a start that's too hard to search" with scenarios {
+  said = """
+    Lake 1 of 1: Delta
+    Breaths left: 17 of 17. Water left: 51.
+    Lake 1 of 1: Delta
+    Breaths left: 40 of 40. Water left: 51.
+    The dragon slides 1 square west and flumps into the snowy bank.
+    Breaths left: 40 of 40. Water left: 51.
+    An otter shakes its head: it can't be done from here. Try: undo 1
+    Took back 1 move.
+    Breaths left: 40 of 40. Water left: 51.
+    An otter whispers that it can still be done. Try: bs
+    """
+
+  with_game(() => {
+    write_file("mine.txt", delta)
+    expect_said("--lakes mine.txt", "breaths 40\nw\nhint\nundo 1\nhint\n", said)
+  })
+}
