@@ -2,7 +2,7 @@
 import ./game { Game }
 import ./position { Move, Position }
 import ./solver { Solver }
-import ./puzzles
+import ./puzzles { Puzzle }
 
 pub type Hint = already_won | play(List<Move>) | undo(Int) | cannot_tell
 
@@ -60,6 +60,23 @@ pub fn for_game(game: Game) -> Hint {
   // set its breaths.
   prove false by { puzzles.can_be_finished(game.puzzle) }
   panic("every lake can be finished from its start")
+}
+
+// Playing just what the hints say wins any lake from its start, whatever its breaths and its limit.
+pub fn following_hints_wins(puzzle: Puzzle) -> Bool {
+  claim result
+  claim terminates
+
+  var game = Game.new([puzzle], 1)
+  while for_game(game) is :play(moves) {
+    decreases game.position.breaths
+
+    for move in moves {
+      game.play(move) catch _ { return false }
+    }
+  }
+
+  game.position.is_won()
 }
 
 proof fn needs_a_breath(position: Position, moves: [Move]) {

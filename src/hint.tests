@@ -3,10 +3,13 @@ import ./notation
 import ./plain_search { can_be_won }
 import ./twelve { BuiltIn }
 
-fn game_after(lake: BuiltIn, moves: Str) -> Game {
-  var game = Game.new(puzzles.all, lake)
-  for move in notation.parse_moves(moves) { game.play(move) }
+fn played(take game: Game, moves: [Move]) -> Game {
+  for move in moves { game.play(move) }
   game
+}
+
+fn game_after(lake: BuiltIn, moves: Str) -> Game {
+  played(Game.new(puzzles.all, lake), notation.parse_moves(moves))
 }
 
 expect for_game(game_after(1, "be")) == :play([:slide(:east), :breathe(:south)])
@@ -89,4 +92,80 @@ test "a hint with a limit is the same hint, or else can't tell" {
 
   hints.dedup()
   expect hints == [:cannot_tell, full]
+}
+
+fn limited_game(lake: BuiltIn, spare: Size, limit: Size) -> Game {
+  puzzle = twelve.with_limit(lake, limit)
+  Game.new([puzzle.with_breaths(puzzle.start.breaths + spare)], 1)
+}
+
+// All the moves that the hints give from here to a win.
+fn hinted_way(take game: Game) -> List<Move> {
+  var way = List<Move>()
+  while for_game(game) is :play(advised) {
+    for move in advised { game.play(move) }
+    way.append(advised)
+  }
+
+  expect game.position.is_won()
+  way
+}
+
+test "hints win from the start, whatever the breaths and the limit" (
+  lake: BuiltIn,
+  spare: u8,
+  limit: u8,
+) {
+  expect following_hints_wins(limited_game(lake, spare, limit).puzzle)
+}
+
+// How many stops it takes to find that each of these is lost, from the last back. None if one
+// isn't.
+fn stops_to_rule_out(positions: [Position]) -> Size? {
+  var search = Solver.new(solver.max_stops)
+  for position in reverse positions {
+    if search.solve(position) is not none { return none }
+  }
+
+  solver.max_stops - try search.stops_left
+}
+
+// Every list of one or two moves.
+fn detours() -> List<List<Move>> {
+  moves = notation.parse_moves("n e s w bn be bs bw")
+  var lists = List<List<Move>>()
+  for first in moves {
+    lists.push([first])
+    for second in moves { lists.push([first, second]) }
+  }
+
+  lists
+}
+
+test "a hint that can find me stuck ever since I left the hints' way leads me back to it" {
+  lake: BuiltIn = each(2, 7, 8)
+  spare: Size = each(0, 1, 90)
+  way = hinted_way(limited_game(lake, spare, solver.max_stops))
+  var dead_ends = 0
+  for followed in 0..way.size {
+    for detour in detours() {
+      moves = way[..followed] + detour
+      astray = played(limited_game(lake, spare, 0), moves) catch _ { continue }
+      limit = stops_to_rule_out(astray.past[followed + 1..] + [astray.position]) else continue
+      dead_ends += 1
+      expect for_game(played(limited_game(lake, spare, limit), moves)) == :undo(detour.size)
+    }
+  }
+
+  expect dead_ends > 0
+}
+
+test "on the twelve, a hint is the search's first way, with any breaths" (
+  lake: BuiltIn,
+  spare: u8,
+) {
+  entry = twelve.numbered(lake)
+  game = Game.new([entry.with_breaths(entry.start.breaths + spare)], 1)
+  var search = Solver.new()
+  expect search.solve(game.position) == hinted_way(game)
 }
