@@ -27,14 +27,15 @@
     stay.
 14. No line of a single character ends the game or loses more than one move.
 15. The game never says that a lake can't be finished, or needs more breaths, unless that's true.
-16. Every rule of the twelve lakes holds on mine, except that a hint may say that it can't tell, and
-    a lower number of breaths may be too hard to check.
+16. Every rule of the twelve lakes holds on mine, except that a hint may say that it can't tell once
+    I've left the hints' way, and a lower number of breaths may be too hard to check.
 17. Checking a lake, or a hint or `breaths N` on one of mine, stops after a fixed amount of searching.
     The twelve never reach it, built in or copied to a file, with any breaths or with none stated.
 18. The status line, the list and a restart always agree on how many breaths a lake has.
 19. Setting the breaths never changes a lake's starting squares, any other lake, or which lakes are
     glazed.
 20. A `breaths` line that doesn't begin the lake again changes nothing.
+21. Following the hints from a lake's start always wins it, whatever its breaths.
 
 ## Other rules
 - Breaths and slides come in any order, and slides are free.
@@ -66,7 +67,8 @@
 - A hundredth lake, a second dragon or a drawing over 10 by 10 is at fault on its `lake:` line. A line
   that isn't UTF-8 is a faulty line. The file is checked before the starting lake is looked for in it.
 - Each lake's check, each hint and each `breaths N` has the whole search limit to itself. A hint that
-  finds a dead end, but not how far back it began, says that it can't tell.
+  finds a dead end, but not how far back it began, says that it can't tell. If it finds that I've
+  been stuck ever since I left the hints' way, it takes me back there.
 - The lake is in color on a terminal, unless NO_COLOR is set.
 - The exit code is 0 after `quit` or the end of input, won or not, 1 if input can't be read, and 2
   for a wrong argument. A closed pipe ends the game quietly with 141. If output is lost in another

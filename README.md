@@ -75,6 +75,9 @@ from at most 1,500,000 positions. That's the same on every machine, and took und
 the slowest lakes that we found. Past it, the lake or the lower number is refused as `too hard to
 check`, or the hint says `The otters can't tell from here.` The twelve lakes never reach it.
 
+The game remembers one way to win each of your lakes, and hints give that way with no search for as
+long as you keep to it. So a hint can only give up once you've left it.
+
 It usually allows about 30 squares of water (6 by 6) if the game has to find the fewest breaths, and
 about 40 (7 by 7) if you state plenty. Water that's scattered over a lot of ice is harder.
 
@@ -84,8 +87,7 @@ The proofs cover what the game decides. Unless a rule below says otherwise, read
 putting the answer into words are only tested.
 
 On your own lakes, a search may give up, with `too hard to check` or `The otters can't tell from
-here.` Its other answers are proved true, but that it gives up only at its limit is only tested. More
-breaths can make a search harder, so a hint may give up even before your first move.
+here.` Its other answers are proved true, but that it gives up only at its limit is only tested.
 
 Proved, for any lake and any move:
 - Ice never thaws. All that a move can do to a square is turn water to ice, so otter holes stay open.
@@ -100,6 +102,7 @@ Proved, for any lake and any move:
 
 Proved of hints, in any game on any lake:
 - A hint's moves are the start of a way to win, up to its first breath.
+- Playing just what the hints say, from a lake's start, always wins it, whatever its breaths.
 - Unless it gives up, a hint tells you to go back exactly when you can no longer win.
 - It has you take back the fewest moves that let you win again.
 - It never gives up on a lake that has no search limit. That the built-in twelve have no limit is only
@@ -161,8 +164,8 @@ Only tested:
 - All other wording: the opening, the help, a hint's moves or count as they're printed, the list of
   lakes, the replies to `r` and `q`, the refusals of `breaths`, and what `next` says when there's no
   other lake.
-- That none of the twelve can be finished with fewer breaths, and that following hints to the end
-  wins them.
+- That none of the twelve can be finished with fewer breaths.
+- That a hint doesn't give up once it finds that you've been stuck ever since you left the hints' way.
 - Reading a file of lakes, which line a fault is on, and turning the check's finding into a message.
 - That a search stops at its limit, and that the twelve never reach it when they're copied to a file,
   whatever your moves and breaths.

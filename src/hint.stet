@@ -38,20 +38,30 @@ pub fn for_game(game: Game) -> Hint {
     moves.find_where(move => move is :breathe(_)) == moves.size - 1
   }
 
+  // Where there's a limit, a hint on the known way gives that way's next moves.
+  claim if game.puzzle.hint_limit is not none
+      and not game.position.is_won()
+      and game.puzzle.known_way().find(game.position) is some(at) {
+    result is :play(moves) and moves.is_prefix_of(game.puzzle.solution[at..])
+  }
+
   if game.position.is_won() { return :already_won }
+
+  // A search with a limit might give up, so there hints keep to the solution that's known.
+  known_way = game.puzzle.known_way()
+  if game.puzzle.hint_limit is not none and known_way.find(game.position) is some(at) {
+    return :play(up_to_first_breath(game.position, game.puzzle.solution[at..]))
+  }
 
   var solver = Solver.new(game.puzzle.hint_limit)
   way = solver.solve(game.position) catch _ { return :cannot_tell }
-  if way is some(moves) {
-    proof needs_a_breath(game.position, moves)
-    breath = moves.find_where(move => move is :breathe(_)) else panic("slides freeze nothing")
-    prove game.position.wins_with(moves[..breath + 1] + moves[breath + 1..])
-    return :play(copy moves[..breath + 1])
-  }
+  if way is some(moves) { return :play(up_to_first_breath(game.position, moves)) }
 
+  known_wins = Set.of(known_way)
   for index, earlier in reverse game.past {
     invariant every later in index..game.past.size { game.past[later].is_lost() }
 
+    if known_wins.has(earlier) { return :undo(game.past.size - index) }
     earlier_way = solver.solve(earlier) catch _ { return :cannot_tell }
     if earlier_way is not none { return :undo(game.past.size - index) }
   }
@@ -62,16 +72,41 @@ pub fn for_game(game: Game) -> Hint {
   panic("every lake can be finished from its start")
 }
 
+fn up_to_first_breath(position: Position, moves: [Move]) -> List<Move> {
+  proved require position.wins_with(moves) and position.lake.water_count() != 0
+  claim never panics
+  claim result.is_prefix_of(moves)
+  claim any rest: List<Move> { position.wins_with(result + rest) }
+  claim result.find_where(move => move is :breathe(_)) == result.size - 1
+
+  proof needs_a_breath(position, moves)
+  breath = moves.find_where(move => move is :breathe(_)) else panic("slides freeze nothing")
+  prove position.wins_with(moves[..breath + 1] + moves[breath + 1..])
+  copy moves[..breath + 1]
+}
+
 // Playing just what the hints say wins any lake from its start, whatever its breaths and its limit.
 pub fn following_hints_wins(puzzle: Puzzle) -> Bool {
   claim result
   claim terminates
 
+  way = puzzle.known_way()
+  proof puzzles.can_be_finished(puzzle)
   var game = Game.new([puzzle], 1)
   while for_game(game) is :play(moves) {
+    invariant game.puzzle == puzzle and not game.position.is_lost()
+    invariant if puzzle.hint_limit is not none { way.has(game.position) }
     decreases game.position.breaths
 
-    for move in moves {
+    spec from = game.position
+    for done, move in moves {
+      invariant game.puzzle == puzzle
+      invariant any rest: List<Move> { game.position.wins_with(moves[done..] + rest) }
+      invariant game.position.breaths == from.breaths - if done == moves.size { 1 } else { 0 }
+      invariant if puzzle.hint_limit is not none and way.find(from) is some(at) {
+        game.position == way[at + done]
+      }
+
       game.play(move) catch _ { return false }
     }
   }

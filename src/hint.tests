@@ -81,8 +81,8 @@ test "after any wrong turn on any lake, a hint goes back as far as a plain searc
   if lake > 6 { expect dead_ends > 0 }
 }
 
-test "a hint with a limit is the same hint, or else can't tell" {
-  moves = each("", "be e", "be e be e", "be e be bn e w")
+test "off the known way, a hint with a limit is the same hint, or else can't tell" {
+  moves = each("be e be", "be e be bs", "be e be e", "be e be bn e w")
   full = for_game(game_after(2, moves))
   var hints = List.filled_by(40, limit => {
     var game = Game.new([twelve.with_limit(2, limit)], 1)
@@ -143,8 +143,14 @@ fn detours() -> List<List<Move>> {
 }
 
 test "a hint that can find me stuck ever since I left the hints' way leads me back to it" {
-  lake: BuiltIn = each(2, 7, 8)
   spare: Size = each(0, 1, 90)
+  var dead_ends = 0
+  for lake in 1..=8 { dead_ends += expect_led_back(lake, spare) }
+  expect dead_ends > 0
+}
+
+// Takes each detour from each point of the hints' way, and returns how many were dead ends.
+fn expect_led_back(lake: BuiltIn, spare: Size) -> Int {
   way = hinted_way(limited_game(lake, spare, solver.max_stops))
   var dead_ends = 0
   for followed in 0..way.size {
@@ -157,7 +163,7 @@ test "a hint that can find me stuck ever since I left the hints' way leads me ba
     }
   }
 
-  expect dead_ends > 0
+  dead_ends
 }
 
 test "on the twelve, a hint is the search's first way, with any breaths" (

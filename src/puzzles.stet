@@ -37,6 +37,33 @@ pub spec fn Puzzle.is_same_lake(self, other: Puzzle) -> Bool {
     and @hint_limit == other.hint_limit
 }
 
+// The position before each move of the solution, and then the one that it ends in.
+pub fn Puzzle.known_way(self) -> List<Position> {
+  claim never panics
+  claim terminates
+  claim result.size == @solution.size + 1 and result[0] == @start
+  claim every at, move in @solution {
+    result[at].after(move) returns next and next == result[at + 1]
+  }
+
+  claim every at, position in result { position.wins_with(@solution[at..]) }
+
+  var way: List<Position> = [@start]
+  for at, move in @solution {
+    invariant way.size == at + 1 and way[0] == @start
+    invariant every done in 0..at {
+      way[done].after(@solution[done]) returns next and next == way[done + 1]
+    }
+
+    invariant every done, position in way { position.wins_with(@solution[done..]) }
+
+    next = way[at].after(move) catch _ { panic("a solution's moves are allowed") }
+    way.push(next)
+  }
+
+  way
+}
+
 pub type BreathsRefusal = too_few | too_hard_to_check
 
 // The same lake with another number of breaths, so long as they're enough to finish it.

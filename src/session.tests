@@ -217,7 +217,7 @@ test "a hint can be typed as it's printed, and asking for one is free" {
 
 test "a hint that can't be settled says so, and changes nothing" {
   var session = Session.new([twelve.with_limit(12, 5)], 1)
-  _ = session.reply("be e")
+  _ = session.reply("bn n")
   before = copy session
   expect session.reply("hint") == "The otters can't tell from here."
   expect session == before
