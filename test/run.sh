@@ -36,12 +36,27 @@ fi
 yes look | head -n 100000 | { "$PROGRAM" 2> out || echo $? > code; } | head -n 1 > /dev/null
 [ "$(cat code)" = 141 ] && [ ! -s out ] || { echo "expected a quiet exit with 141"; exit 1; }
 
+expect_refused() {
+  code=0
+  timeout 30 "$PROGRAM" --lakes "$1" < /dev/null > played 2> out || code=$?
+  [ "$code" = 2 ] && [ ! -s played ] || { echo "expected no play and 2, but got $code"; exit 1; }
+  expect_text "$2"
+}
+
 # The search's real limit ends the check of the largest lake, well before the timeout.
 { echo 'lake: Ocean'; echo 'D~~~~~~~~~'; yes '~~~~~~~~~~' | head -n 9; } > ocean.txt
-code=0
-timeout 30 "$PROGRAM" --lakes ocean.txt < /dev/null > played 2> out || code=$?
-[ "$code" = 2 ] && [ ! -s played ] || { echo "expected no play and 2, but got $code"; exit 1; }
-expect_text 'glaze: line 1: Ocean is too hard to check'
+expect_refused ocean.txt 'glaze: line 1: Ocean is too hard to check'
+
+# The refusal says what to mend, which depends on whether the breaths were stated.
+printf '%s\n' 'lake: Scatter' 'o.........' '~~~.~.....' '.....D..o.' '...oo.....' '~~o~....o~' \
+  '~.......~.' '..~~......' '...o...~..' '.o.......o' '~....~..o.' > scatter.txt
+expect_refused scatter.txt \
+  'glaze: line 1: Scatter is too hard to check; try adding a breaths: line, or drawing less water'
+
+printf '%s\n' 'lake: Marsh' 'breaths: 12' '~o~~D~.' '~~~~~..' '..~~oo~' '..~.~.~' 'o.~.~~.' \
+  '~~o~ooo' '.~~.~..' > marsh.txt
+expect_refused marsh.txt \
+  'glaze: line 1: Marsh is too hard to check; try another number of breaths, or drawing less water'
 
 # It ends a hint too. This lake is quickly solved from its start, but not after these moves.
 cat > sea.txt <<'END'
