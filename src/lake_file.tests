@@ -99,6 +99,17 @@ test "each lake has the whole search limit to itself" {
   expect fault_in("lake: A\nD~\n{creek}", search_limit: 5) == "3: Creek is too hard to check"
 }
 
+// With none, too few, just enough and plenty, these limits stop each of the check's searches.
+test "wherever a check gives up, its advice fits what the lake states" {
+  stated = each("", "breaths: 3\n", "breaths: 4\n", "breaths: 99\n")
+  advice = if stated.is_empty() { "adding a breaths: line" } else { "another number of breaths" }
+  file = "lake: Tee\n{stated}###~###\nD~~~~~~\n###~###"
+  var answers = List.filled_by(100, limit => fault_in(file, limit))
+  answers.dedup()
+  expect answers
+    == ["1: Tee is too hard to check; try {advice}, or drawing less water", fault_in(file)]
+}
+
 const pieces: List<Text> = [
   "\nlake: A\n", "intro:", "breaths: 2\n", "\n", "\r\n", " ", "D", "~", "#", "o", "D~\n", "##\n",
   "é",
