@@ -66,6 +66,8 @@
   number of spaces may come between squares, but no tabs. Two lakes may have the same name.
 - A hundredth lake, a second dragon or a drawing over 10 by 10 is at fault on its `lake:` line. A line
   that isn't UTF-8 is a faulty line. The file is checked before the starting lake is looked for in it.
+- A lake in my file that's too hard to check is refused with what to try: adding a `breaths:` line, or
+  another number if it has one, or drawing less water. A refusal during play gives no such advice.
 - Each lake's check, each hint and each `breaths N` has the whole search limit to itself. A hint that
   finds a dead end, but not how far back it began, says that it can't tell. If it finds that I've
   been stuck ever since I left the hints' way, it takes me back there.

@@ -79,7 +79,8 @@ The game remembers one way to win each of your lakes, and hints give that way wi
 long as you keep to it. So a hint can only give up once you've left it.
 
 It usually allows about 30 squares of water (6 by 6) if the game has to find the fewest breaths, and
-about 40 (7 by 7) if you state plenty. Water that's scattered over a lot of ice is harder.
+about 40 (7 by 7) if you state plenty. Water that's scattered over a lot of ice is harder. A tight
+number of breaths sometimes passes the check where plenty doesn't, since it leaves fewer ways to try.
 
 ## What's proved, checked and tested
 

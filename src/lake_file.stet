@@ -132,7 +132,15 @@ fn Draft.to_puzzle(self, search_limit: Size) -> Puzzle {
     fail match e {
       Unfair(:needs(breaths)) => @fault("needs {breaths} breaths")
       Unfair(:cannot_be_finished) => @fault("can't be finished")
-      LimitReached(_) => @fault("is too hard to check")
+      LimitReached(_) => {
+        advice = if @breaths is none {
+          "adding a breaths: line"
+        } else {
+          "another number of breaths"
+        }
+
+        @fault("is too hard to check; try {advice}, or drawing less water")
+      }
     }
   }
 

@@ -96,7 +96,8 @@ test "a bad character or number is refused on its own line" {
 test "each lake has the whole search limit to itself" {
   creek = "lake: Creek\nbreaths: 3\nD~~~\n###~\n###~\n~~~~\n"
   expect fault_in(creek.repeat(3), search_limit: 6) == "no fault"
-  expect fault_in("lake: A\nD~\n{creek}", search_limit: 5) == "3: Creek is too hard to check"
+  expect fault_in("lake: A\nD~\n{creek}", search_limit: 5)
+    == "3: Creek is too hard to check; try another number of breaths, or drawing less water"
 }
 
 // With none, too few, just enough and plenty, these limits stop each of the check's searches.
