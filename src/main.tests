@@ -399,9 +399,11 @@ test "a file that can't be read is named" with scenarios {
 fn expect_said(arguments: Str, input: Str, said: Str) {
   result = run_command(arguments, input: input)
   expect result.exit_code == 0 and result.stderr == ""
-  lines = result.stdout.trim_prefix("{words.welcome}\n\n{words.help}").lines()
-  expect lines.filter(line => not line.is_empty() and not line.starts_with("  #")).join("\n")
-    == said
+  expect without_drawings(result.stdout.trim_prefix("{words.welcome}\n\n{words.help}")) == said
+}
+
+fn without_drawings(output: Str) -> Text {
+  output.lines().filter(line => not line.is_empty() and not line.starts_with("  #")).join("\n")
 }
 
 test "the status, a restart and the list go by the breaths that were set" with scenarios {
@@ -680,4 +682,55 @@ test "a hint leads back from a dead end to a start that's too hard to search" wi
     write_file("mine.txt", delta)
     expect_said("--lakes mine.txt", "breaths 40\nw\nhint\nundo 1\nhint\n", said)
   })
+}
+
+const marsh =
+  "lake: Marsh\nbreaths: 99\n~o~~D~.\n~~~~~..\n..~~oo~\n..~.~.~\no.~.~~.\n~~o~ooo\n.~~.~..\n"
+
+const marsh_in_12 =
+  "bs s e bs s bw w n bn n e s w bw n bw e s w s e s bs n e s w bs n w s bs w s bs e n bw s w s be"
+
+test "a number that I've won with is taken, though it's too hard to check" with scenarios {
+  said = """
+    Lake 1 of 1: Marsh
+    Breaths left: 12 of 12. Water left: 24.
+    >  1  Marsh            12 breaths  glazed
+    """
+
+  with_game(() => {
+    write_file("mine.txt", marsh)
+    expect said_after(marsh_in_12, "breaths 12\nlakes\n") == said
+  })
+}
+
+test "it's still taken after an undo, a restart and another lake" with scenarios {
+  input = "undo 3\nrestart\nnext\nlake 1\nbreaths 12\nbreaths 7\nlakes\n"
+  said = """
+    Took back 3 moves.
+    Breaths left: 88 of 99. Water left: 2.
+    Lake 1 of 2: Marsh
+    Breaths left: 99 of 99. Water left: 24.
+    Lake 2 of 2: Puddle
+    Breaths left: 1 of 1. Water left: 1.
+    Lake 1 of 2: Marsh
+    Breaths left: 99 of 99. Water left: 24.
+    Lake 1 of 2: Marsh
+    Breaths left: 12 of 12. Water left: 24.
+    Marsh can't be finished with 7 breaths, so nothing has changed.
+    >  1  Marsh            12 breaths  glazed
+       2  Puddle            1 breath
+    """
+
+  with_game(() => {
+    write_file("mine.txt", "{marsh}lake: Puddle\nD~\n")
+    expect said_after(marsh_in_12, input) == said
+  })
+}
+
+// The replies to `input`, when it follows the line `first` on the lakes in mine.txt.
+fn said_after(first: Str, input: Str) -> Text {
+  head = run_command("--lakes mine.txt", input: first).stdout
+  result = run_command("--lakes mine.txt", input: "{first}\n{input}")
+  expect result.exit_code == 0 and result.stderr == ""
+  without_drawings(result.stdout.trim_prefix(head))
 }
