@@ -111,6 +111,8 @@ pub spec fn Position.wins_with(self, moves: [Move]) -> Bool {
   @after(move) returns next and next.wins_with(moves[1..])
 }
 
+pub spec fn breaths_in(moves: [Move]) -> Int { moves.count(move => move is :breathe(_)) }
+
 // Whether no moves at all, however many, win from here.
 pub spec fn Position.is_lost(self) -> Bool {
   every moves: List<Move> { not @wins_with(moves) }
@@ -136,7 +138,7 @@ pub proof fn still_lost(lost: Position, other: Position) {
   }
 }
 
-pub proof fn same_moves_win(from: Position, other: Position, moves: [Move]) {
+proof fn same_moves_win(from: Position, other: Position, moves: [Move]) {
   require other.lake == from.lake, other.dragon == from.dragon
   require other.breaths >= min(from.breaths, from.lake.water_count())
   decreases moves.size
@@ -145,6 +147,18 @@ pub proof fn same_moves_win(from: Position, other: Position, moves: [Move]) {
   if moves.first() is some(move) and from.after(move) returns next {
     prove other.after(move) returns _
     if other.after(move) returns other_next { same_moves_win(next, other_next, moves[1..]) }
+  }
+}
+
+// A way to win needs just as many breaths as it takes.
+pub proof fn wins_with_its_breaths(from: Position, other: Position, moves: [Move]) {
+  require from.wins_with(moves), other.lake == from.lake, other.dragon == from.dragon
+  decreases moves.size
+  claim other.wins_with(moves) == (other.breaths >= breaths_in(moves))
+
+  if moves.first() is some(move) and from.after(move) returns next {
+    prove if move is :slide(_) or other.breaths > 0 { other.after(move) returns _ }
+    if other.after(move) returns other_next { wins_with_its_breaths(next, other_next, moves[1..]) }
   }
 }
 

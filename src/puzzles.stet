@@ -1,6 +1,6 @@
 // The lakes, from the easiest to the hardest.
 import ./notation
-import ./position { Move, Position, same_moves_win }
+import ./position { Move, Position, breaths_in, wins_with_its_breaths }
 import ./solver { Solver }
 
 pub type Puzzle {
@@ -79,14 +79,20 @@ pub fn Puzzle.with_breaths(self, breaths: Size) -> Puzzle {
   // As many as the lake has, or more, are never refused.
   claim if breaths >= @start.breaths { succeeds }
 
+  // Nor are as many as its solution takes, and that number never rises.
+  claim if breaths >= breaths_in(@solution) { succeeds }
+  claim if succeeds { breaths_in(result.solution) <= breaths_in(@solution) }
+
   // The known solution comes first, since a new search might reach the limit.
   start = @start.with_breaths(breaths)
-  proof if breaths >= @start.breaths { same_moves_win(@start, start, @solution) }
+  proof wins_with_its_breaths(@start, @start, @solution)
+  proof wins_with_its_breaths(@start, start, @solution)
   if start.is_won_by(@solution) { return Puzzle { ..copy self, start } }
 
   var solver = Solver.new(@hint_limit)
   way = solver.solve(start) catch _ { fail BreathsRefusal.too_hard_to_check }
   solution = way else fail BreathsRefusal.too_few
+  proof wins_with_its_breaths(start, start, solution)
   Puzzle { ..copy self, start, solution }
 }
 

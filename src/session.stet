@@ -5,7 +5,7 @@ import ./game { Game }
 import ./hint
 import ./notation { NotationError }
 import ./picture
-import ./position { Move, Position }
+import ./position { Move, Position, breaths_in }
 import ./puzzles { Breaths, Lakes, Number }
 import ./words
 
@@ -36,6 +36,21 @@ pub type Session {
     every lake: Number {
       @glazed.has(lake)
         == ((old @glazed).has(lake) or (lake == @game.number and @game.position.is_won()))
+    }
+  }
+
+  // A number of breaths that has won a lake, or a higher one, is never refused for it. That's
+  // because `Puzzle.with_breaths` takes as many as the lake's solution does, which are no more than
+  // a win used, and never rise.
+  claim every position in @game.history() {
+    if position.is_won() {
+      breaths_in(@game.puzzle.solution) <= @game.puzzle.start.breaths - position.breaths
+    }
+  }
+
+  claim every pub method {
+    every at, puzzle in @lakes {
+      breaths_in(puzzle.solution) <= breaths_in((old @lakes)[at].solution)
     }
   }
 

@@ -406,3 +406,49 @@ test "what the player sees agrees with a plain model" (first: BuiltIn, steps: St
     }
   }
 }
+
+// Ways to win Two Ends, with two to four breaths.
+table Win   | moves: Str {
+  direct    | "e be w bw"
+  wandering | "w e w e be w e w bw e"
+  loose     | "bw e w bw e be"
+  wasteful  | "be bw e be w bw"
+}
+
+type Errand = win(Win) | undo | restart | breaths(UpToFive) | lake(OneOfTwo)
+type UpToFive = Int where 1 <= it <= 5
+type OneOfTwo = Int where 1 <= it <= 2
+type Errands = List<Errand> where it.size <= 12
+
+test "a lake takes any breaths that I've won it with, and hints then win it" (errands: Errands) {
+  // It comes with the wasteful way, and its limit lets no search find a better one.
+  known = puzzles.puzzle("Two Ends", "", 9, Win.wasteful.moves, "~ ~ ~ . . D . . ~ ~ ~")
+  two_ends = puzzles.Puzzle.new(known.name, "", known.start, known.solution, 0)
+  var session = Session.new([two_ends, two_ends], 1), enough = [4, 4]
+  for errand in errands {
+    if errand is :win(_) { _ = session.reply("restart") }
+    _ = session.reply(match errand {
+      :win(win) => "{win.moves}"
+      :breaths(count) => "breaths {count}"
+      :lake(number) => "lake {number}"
+      :undo | :restart => "{errand}"
+    })
+
+    game = session.game
+    edit fewest = enough[game.number - 1]
+    if game.position.is_won() {
+      fewest = min(fewest, game.past[0].breaths - game.position.breaths)
+    }
+
+    for count in [1, 2, 3, 4, 99] {
+      var trial = copy session
+      is_taken = trial.reply("breaths {count}").contains("Breaths left: {count} of {count}.")
+      expect is_taken == (count >= fewest)
+
+      // One slide reaches either end, so a hint with more has wandered.
+      while is_taken and not trial.game.position.is_won() {
+        expect trial.follow_hint().count("The dragon slides") <= 1
+      }
+    }
+  }
+}
