@@ -1,10 +1,7 @@
 # Notes
 
 ## Open questions about the spec
-- Should `breaths N` take a number that's too few to finish the lake? It was asked for with any N
-  from 1 to 99, but SPEC.md and rule 5 say that each lake can be finished with the breaths given. The
-  game keeps that rule, and refuses such a number. On a large lake of your own, it also refuses a
-  lower number that it can't settle within the search limit, though that one might be enough.
+None.
 
 ## Rules that must always hold
 1. Ice never thaws. Banks, rocks and otter holes never change.
@@ -36,6 +33,7 @@
     glazed.
 20. A `breaths` line that doesn't begin the lake again changes nothing.
 21. Following the hints from a lake's start always wins it, whatever its breaths.
+22. A number of breaths that I've won a lake with, or a higher one, is never refused for that lake.
 
 ## Other rules
 - Breaths and slides come in any order, and slides are free.
@@ -53,8 +51,11 @@
   line, which names the word to type. Among other words, they're words that the game doesn't know.
 - Undo and hints are free and unlimited. Asking to undo more moves than were made undoes none.
   Restarting, setting the breaths or changing lakes forgets the moves, and can't be undone.
-- A number of breaths that's refused is answered with one line, which says whether it's too few or
-  too hard to check. It doesn't give away the fewest. A number may have zeros in front, as in `04`.
+- `breaths N` refuses a number that's too few, or too hard to check, with one line that says which.
+  It doesn't give away the fewest. A number may have zeros in front, as in `04`.
+- The breaths that a win used leave out any that I took back. If they're fewer than the hints' way
+  takes, hints on my own lake give my breaths from then on, each from the square where I breathed it.
+- A hint takes the fewest slides that reach the square that it breathes from.
 - `breaths` alone, or with one word that isn't a number from 1 to 99, asks how many. On any other
   line, it's a word that the game doesn't know.
 - The game says when the breaths have run out, but only a hint reveals an earlier dead end.

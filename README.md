@@ -35,7 +35,8 @@ out of reach. Freeze everything but the otter holes, with the breaths that you'r
 A lake keeps the breaths that you set until you set others or the program ends, and a win with them
 counts. Every lake can be finished, so a number that's too few is refused, and you keep your moves:
 `Horseshoe Creek can't be finished with 2 breaths, so nothing has changed.` Each of the twelve already
-comes with the fewest that will do.
+comes with the fewest that will do. Once you've won a lake, the number of breaths that you used, or
+any higher one, is taken for it until the program ends.
 
 The lakes are in src/puzzles.stet, beside their solutions, so don't look if you mean to play.
 
@@ -76,7 +77,8 @@ the slowest lakes that we found. Past it, the lake or the lower number is refuse
 check`, or the hint says `The otters can't tell from here.` The twelve lakes never reach it.
 
 The game remembers one way to win each of your lakes, and hints give that way with no search for as
-long as you keep to it. So a hint can only give up once you've left it.
+long as you keep to it. So a hint can only give up once you've left it. If you win with fewer
+breaths, your way takes its place, without any needless slides.
 
 It usually allows about 30 squares of water (6 by 6) if the game has to find the fewest breaths, and
 about 40 (7 by 7) if you state plenty. Water that's scattered over a lot of ice is harder. A tight
@@ -134,6 +136,7 @@ Proved of `breaths N`:
 - A number is refused as too few only if you couldn't win with it, and as too hard to check only on a
   lake that has a search limit.
 - The lake's present number, or a higher one, is never refused.
+- Nor is a number that you've won the lake with, or a higher one, whatever you've typed since.
 
 Proved of a stray key, including how the line is read:
 - A line that is only `r` or `q`, in either case and with any spaces around it, changes nothing. Your
@@ -166,6 +169,7 @@ Only tested:
   lakes, the replies to `r` and `q`, the refusals of `breaths`, and what `next` says when there's no
   other lake.
 - That none of the twelve can be finished with fewer breaths.
+- That a hint takes the fewest slides that reach its breath.
 - That a hint doesn't give up once it finds that you've been stuck ever since you left the hints' way.
 - Reading a file of lakes, which line a fault is on, and turning the check's finding into a message.
 - That a search stops at its limit, and that the twelve never reach it when they're copied to a file,

@@ -1,6 +1,7 @@
 // One attempt at one lake, whose moves can be taken back.
-import ./position { Move, Position }
+import ./position { Move, Position, breaths_in, is_one_move }
 import ./puzzles { Number, Puzzle }
+import ./solver
 
 pub type Game {
   pub readonly number: Number,
@@ -12,9 +13,13 @@ pub type Game {
   claim (@past.first() else @position) == @puzzle.start
   claim every at, earlier in @past { is_one_move(earlier, @past.get(at + 1) else @position) }
 
-spec fn is_one_move(from: Position, to: Position) -> Bool {
-  any move: Move { from.after(move) returns next and next == to }
-}
+  // After a win, the dragon can only slide.
+  claim every at, earlier in @past {
+    every index in at..=@past.size {
+      later = @past.get(index) else @position
+      if earlier.is_won() { later.is_won() and later.breaths == earlier.breaths }
+    }
+  }
 
 // Every position of the game so far, from its start to the present one.
 pub spec fn Game.history(self) -> [Position] { @past + [@position] }
@@ -55,6 +60,19 @@ pub fn Game.undo(edit self, count: Int) {
   kept = @past.size - count
   @position = @past[kept]
   @past.truncate(kept)
+}
+
+// Makes this win the lake's solution, if it took fewer breaths than the one that's known.
+pub fn Game.remember_win(edit self) {
+  proved require @position.is_won()
+  claim @puzzle.is_same_lake(old @puzzle) and @puzzle.start == (old @puzzle).start
+  claim breaths_in(@puzzle.solution)
+    == min(breaths_in((old @puzzle).solution), @puzzle.start.breaths - @position.breaths)
+
+  used = @puzzle.start.breaths - @position.breaths
+  if used < @puzzle.solution.count(move => move is :breathe(_)) {
+    @puzzle = @puzzle.with_solution(solver.retrace(@past, @position))
+  }
 }
 
 // Taking back a move restores the whole game.

@@ -105,6 +105,10 @@ pub fn Position.after(self, move: Move) -> Position {
   }
 }
 
+pub spec fn is_one_move(from: Position, to: Position) -> Bool {
+  any move: Move { from.after(move) returns next and next == to }
+}
+
 // Whether these moves are all allowed, and leave no water.
 pub spec fn Position.wins_with(self, moves: [Move]) -> Bool {
   move = moves.first() else return @lake.water_count() == 0

@@ -7,7 +7,7 @@ pub type Puzzle {
   pub readonly name: Text,
   pub readonly intro: Text,
   pub readonly start: Position,
-  pub readonly solution: List<Move>,
+  pub readonly solution: List<Move>,  // The known way to win with the fewest breaths.
   // How many stops a hint or `with_breaths` may try. The twelve have no limit.
   pub readonly hint_limit: Size? = none,
 }
@@ -62,6 +62,12 @@ pub fn Puzzle.known_way(self) -> List<Position> {
   }
 
   way
+}
+
+pub fn Puzzle.with_solution(self, take solution: List<Move>) -> Puzzle {
+  proved require @start.wins_with(solution)
+
+  Puzzle { ..copy self, solution }
 }
 
 pub type BreathsRefusal = too_few | too_hard_to_check

@@ -42,10 +42,8 @@ pub type Session {
   // A number of breaths that has won a lake, or a higher one, is never refused for it. That's
   // because `Puzzle.with_breaths` takes as many as the lake's solution does, which are no more than
   // a win used, and never rise.
-  claim every position in @game.history() {
-    if position.is_won() {
-      breaths_in(@game.puzzle.solution) <= @game.puzzle.start.breaths - position.breaths
-    }
+  claim if @game.position.is_won() {
+    breaths_in(@game.puzzle.solution) <= @game.puzzle.start.breaths - @game.position.breaths
   }
 
   claim every pub method {
@@ -83,6 +81,17 @@ spec fn is_next(from: Number, to: Number, last: Number, glazed: Set<Number>) -> 
   to != from and not glazed.has(to) and every lake in 1..=last {
     is_passed = if from < to { from < lake < to } else { lake > from or lake < to }
     if is_passed { glazed.has(lake) }
+  }
+}
+
+// Whether the lakes are as they were, apart from the solution of one that's in play and won.
+spec fn Session.keeps_lakes_but_for_a_win(self, before: Lakes) -> Bool {
+  @lakes.size == before.size and every at, puzzle in @lakes {
+    if at == @game.number - 1 and @game.position.is_won() {
+      puzzle.is_same_lake(before[at]) and puzzle.start == before[at].start
+    } else {
+      puzzle == before[at]
+    }
   }
 }
 
@@ -141,8 +150,10 @@ pub fn Session.reply(edit self, line: Str) -> Text {
   // Whatever is typed, the player is never left on a lake that was hopeless from its start.
   claim not @game.history()[0].is_lost()
 
-  // Only setting the breaths changes a lake.
-  claim if not (command.parse(line, last) returns :set_breaths(_)) { @lakes == old @lakes }
+  // Only setting the breaths changes a lake, except that a win may become that lake's solution.
+  claim if not (command.parse(line, last) returns :set_breaths(_)) {
+    @keeps_lakes_but_for_a_win(old @lakes)
+  }
 
   // Next starts the nearest other lake that isn't glazed. If there's none, it changes nothing.
   claim if command.parse(line, last) returns :next_lake {
@@ -210,6 +221,7 @@ pub fn Session.reply(edit self, line: Str) -> Text {
 fn Session.play(edit self, moves: [Move]) -> Text {
   spec planned = (old @game).past + trail((old @game).position, moves)
   claim @game.history() == planned
+  claim @keeps_lakes_but_for_a_win(old @lakes)
   claim result.ends_with(@view())
 
   var story = List<Text>()
@@ -226,7 +238,11 @@ fn Session.play(edit self, moves: [Move]) -> Text {
     story.push(words.move_made(move, before, @game.position))
   }
 
-  if @game.position.is_won() { @glazed.add(@game.number) }
+  if @game.position.is_won() {
+    @glazed.add(@game.number)
+    @game.remember_win()
+    @lakes[@game.number - 1] = @game.puzzle
+  }
 
   skipped = moves.size - story.size
   if skipped > 0 { story.push(words.moves_skipped(skipped)) }
@@ -234,6 +250,15 @@ fn Session.play(edit self, moves: [Move]) -> Text {
 }
 
 fn Session.undo(edit self, count: Count) -> Text {
+  spec was = old @game
+  claim if count <= was.past.size {
+    @game.number == was.number
+      and @game.history() == was.past[..=was.past.size - count]
+      and result.ends_with(@view())
+  } else {
+    identical(self, old self)
+  }
+
   if count > @game.past.size { return words.too_few_moves(@game.past.size) }
   @game.undo(count)
   @with_lake(words.moves_undone(count))
@@ -245,6 +270,15 @@ fn Session.begin(edit self, lake: Number) -> Text {
 }
 
 fn Session.set_breaths(edit self, breaths: Breaths) -> Text {
+  spec was = old @game
+  claim if was.puzzle.with_breaths(breaths) returns changed {
+    @lakes == (old @lakes).with_item_at(was.number - 1, changed)
+      and @game.is_start_of(@lakes, was.number)
+      and result.ends_with(@view())
+  } else {
+    identical(self, old self)
+  }
+
   puzzle = @game.puzzle.with_breaths(breaths) catch refusal {
     return words.breaths_refused(@game.puzzle.name, breaths, refusal)
   }

@@ -1,6 +1,8 @@
 // Searches for a way to finish a lake, by the same rules that the player moves by.
 import ./lake { Direction, Lake, Spot, breath_reach }
-import ./position { Move, Position, lost_with_fewer, needs_more_than, still_lost }
+import ./position {
+  Move, Position, breaths_in, is_one_move, lost_with_fewer, needs_more_than, still_lost,
+}
 
 part proofs/solver
 
@@ -101,15 +103,64 @@ fn Solver.is_dead_end(self, position: Position, water: Int) -> Bool {
   ends.any(end => end.dragon == position.dragon and end.breaths >= useful)
 }
 
+// Returns a way to win with the same breaths as a game that went through `past` to `won`. It takes
+// the fewest slides to each of them, however the game wandered.
+pub fn retrace(past: [Position], won: Position) -> List<Move> {
+  proved require won.is_won()
+  proved require every at, earlier in past { is_one_move(earlier, past.get(at + 1) else won) }
+
+  spec start = past.first() else won
+  claim start.wins_with(result)
+  claim breaths_in(result) == start.breaths - won.breaths
+  claim never panics
+  claim terminates
+
+  var moves = List<Move>(), stops = stops_from(past.first() else won)
+  spec var reached = start
+  for at, before in past {
+    // Since the last breath, the game has only slid among these stops.
+    invariant leads_to(start, moves, reached)
+      and breaths_in(moves) == start.breaths - reached.breaths
+    invariant are_stops_from(reached, stops) and has_stop(stops, past.get(at) else won)
+
+    after = past.get(at + 1) else won
+    if after.breaths == before.breaths { continue }
+
+    stop = stops.first_where(stop => stop.position == before) else panic("slides lead to a stop")
+    breath = breath_between(before, after)
+    proof leads_on(reached, stop.slides, before, breath, after)
+    proof spends_its_breaths(reached, stop.slides + [breath], after)
+    proof leads_by_way_of(start, moves, reached, stop.slides + [breath], after)
+    moves.append(stop.slides + [breath])
+    stops = stops_from(after)
+    spec reached = after
+  }
+
+  proof wins_by_way_of(start, moves, reached, [])
+  moves
+}
+
+fn breath_between(before: Position, after: Position) -> Move {
+  proved require is_one_move(before, after) and after.breaths != before.breaths
+  claim before.after(result) returns next and next == after
+  claim never panics
+
+  for tried, direction in Direction.all {
+    invariant every other: Direction {
+      if Int(other) < tried and before.after(:breathe(other)) returns next { next != after }
+    }
+
+    breath = Move.breathe(direction)
+    next = before.after(breath) catch _ { continue }
+    if next == after { return breath }
+  }
+
+  panic("only a breath costs a breath")
+}
+
 // Lists every stop that slides alone can reach, the nearest first.
 fn stops_from(start: Position) -> List<Stop> {
-  claim has_stop(result, start)
-  claim every stop in result { leads_to(start, stop.slides, stop.position) }
-  claim every stop in result { stop.position.lake == start.lake }
-  claim every stop in result { stop.position.breaths == start.breaths }
-  claim every stop in result {
-    every direction: Direction { slide_is_listed(stop.position, direction, result) }
-  }
+  claim are_stops_from(start, result)
 
   var stops: List<Stop> = [Stop { position: start, slides: [] }], at = 0
   while at < stops.size {

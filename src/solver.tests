@@ -134,3 +134,52 @@ test "nor can a hint reach it with any other number of breaths" {
     expect stops <= max_stops
   }
 }
+
+// Widens the set of positions by one slide at a time, until it has `to`.
+fn fewest_slides(from: Position, to: Position) -> Int {
+  var reached = Set.of([from]), count = 0
+  while not reached.has(to) {
+    count += 1
+    for position in reached.keys() {
+      for direction in Direction.all {
+        reached.add(position.after(:slide(direction)) catch _ { continue })
+      }
+    }
+  }
+
+  count
+}
+
+test "a win is retraced with its own breaths, and the fewest slides to each" (
+  lake: u8,
+  wandering: List<Move>,
+) {
+  // The game makes any of the moves that leave a way to win, and then takes that way.
+  start = puzzles.all[lake % 9].start.with_breaths(99)
+  var solver = Solver.new(), past = List<Position>(), position = copy start
+  for move in wandering {
+    next = position.after(move) catch _ { continue }
+    if solver.solve(next) is not none { past.push(replace(edit position, next)) }
+  }
+
+  for move in solver.solve(position) else panic("a way was left") {
+    past.push(position)
+    position = position.after(move)
+  }
+
+  var after_breaths = past + [position]
+  after_breaths.dedup_by(earlier => earlier.breaths)
+
+  var retraced: List<Position> = [start], reached = copy start, slides = 0
+  for move in retrace(past, position) {
+    if move is :breathe(_) {
+      expect slides == fewest_slides(retraced[retraced.size - 1], reached)
+      retraced.push(reached.after(move))
+    }
+
+    slides = if move is :slide(_) { slides + 1 } else { 0 }
+    reached = reached.after(move)
+  }
+
+  expect retraced == after_breaths and slides == 0
+}

@@ -17,6 +17,32 @@ proof fn leads_on(from: Position, moves: [Move], middle: Position, last: Move, t
   }
 }
 
+proof fn leads_by_way_of(
+  from: Position,
+  moves: [Move],
+  middle: Position,
+  rest: [Move],
+  to: Position,
+) {
+  require leads_to(from, moves, middle), leads_to(middle, rest, to)
+  decreases moves.size
+  claim leads_to(from, moves + rest, to)
+
+  if moves.first() is some(move) and from.after(move) returns next {
+    leads_by_way_of(next, moves[1..], middle, rest, to)
+  }
+}
+
+proof fn spends_its_breaths(from: Position, moves: [Move], to: Position) {
+  require leads_to(from, moves, to)
+  decreases moves.size
+  claim breaths_in(moves) == from.breaths - to.breaths
+
+  if moves.first() is some(move) and from.after(move) returns next {
+    spends_its_breaths(next, moves[1..], to)
+  }
+}
+
 proof fn wins_by_way_of(from: Position, moves: [Move], middle: Position, rest: [Move]) {
   require leads_to(from, moves, middle), middle.wins_with(rest)
   decreases moves.size
@@ -43,6 +69,16 @@ spec fn has_stop(stops: [Stop], position: Position) -> Bool {
 
 spec fn slide_is_listed(from: Position, direction: Direction, stops: [Stop]) -> Bool {
   if from.after(:slide(direction)) returns next { has_stop(stops, next) }
+}
+
+// Whether these are all the stops that slides reach from `start`, each with slides that reach it.
+spec fn are_stops_from(start: Position, stops: [Stop]) -> Bool {
+  has_stop(stops, start) and every stop in stops {
+    leads_to(start, stop.slides, stop.position)
+      and stop.position.lake == start.lake
+      and stop.position.breaths == start.breaths
+      and every direction: Direction { slide_is_listed(stop.position, direction, stops) }
+  }
 }
 
 spec fn breath_loses(from: Position, direction: Direction) -> Bool {
