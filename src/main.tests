@@ -356,7 +356,7 @@ test "a file may have more than twelve lakes, each given its fewest breaths" wit
   with_game(() => expect_played(file, "13", "lakes\nbe e be e\nhint\nundo\nbn bs\nnext\n", shown))
 }
 
-fn expect_refused(file: Str, message: Str, arguments: Str = "--lakes mine.txt") {
+fn expect_refused(file: [u8], message: Str, arguments: Str = "--lakes mine.txt") {
   write_file("mine.txt", file)
   expect run_command(arguments, input: "be\n")
     == CommandResult { exit_code: 2, stderr: "glaze: {message}\n" }
@@ -733,4 +733,16 @@ fn said_after(first: Str, input: Str) -> Text {
   result = run_command("--lakes mine.txt", input: "{first}\n{input}")
   expect result.exit_code == 0 and result.stderr == ""
   without_drawings(result.stdout.trim_prefix(head))
+}
+
+test "a file in UTF-16 is told to be saved as UTF-8" with scenarios {
+  is_big_endian = each(true, false)
+  text = "{each("", "\u{feff}")}lake: Puddle\nD~\n"
+  var file = List<u8>()
+  for char in text.chars {
+    unit = u16(Int(char))
+    if is_big_endian { file.put_be16(unit) } else { file.put_le16(unit) }
+  }
+
+  with_game(() => expect_refused(file, "line 1: save the file as UTF-8 text"))
 }
