@@ -116,6 +116,33 @@ const pieces: List<Text> = [
   "é",
 ]
 
+// All that comes before a line in a file with no fault so far.
+table Place         | before: Text {
+  top               | ""
+  after_blank_lines | "\r\n \n"
+  after_name        | "lake: A\n"
+  after_headings    | "lake: A\nintro:\nbreaths: 1\n"
+  after_rows        | "lake: A\nD~\n"
+  after_last_lake   | "lake: A\nD~\n".repeat(99)
+}
+
+type NotAscii = u8 where it >= 0x80
+
+test "a line that isn't UTF-8, or has a zero byte, gets that reason wherever it stands" (
+  picks: List<u8>,
+  stray: NotAscii,
+) {
+  rest = picks.map(pick => pieces[pick % pieces.size]).join("")
+  for place in Place.all {
+    for start in ["", "la", "lake:", "lake: B", "intro: ", "breaths: ", "Lake:", "D~"] {
+      for byte in [u8(0), stray] {
+        expect fault_in(concat([place.before, start, [byte], rest]))
+          == "{place.before.count("\n") + 1}: save the file as UTF-8 text"
+      }
+    }
+  }
+}
+
 test "any file is played, or refused at one of its lines" (picks: List<u8>, tail: List<u8>) {
   text = "lake: A\n" + picks.map(pick => pieces[pick % pieces.size]).join("")
   for contents in [copy text.bytes, concat([text, tail])] {
