@@ -34,6 +34,7 @@ None.
 20. A `breaths` line that doesn't begin the lake again changes nothing.
 21. Following the hints from a lake's start always wins it, whatever its breaths.
 22. A number of breaths that I've won a lake with, or a higher one, is never refused for that lake.
+23. A line that isn't UTF-8 is never blamed for anything else.
 
 ## Other rules
 - Breaths and slides come in any order, and slides are free.
@@ -66,7 +67,8 @@ None.
   and a tab inside a name or an intro is a control character. Breaths are digits with no sign. Any
   number of spaces may come between squares, but no tabs. Two lakes may have the same name.
 - A hundredth lake, a second dragon or a drawing over 10 by 10 is at fault on its `lake:` line. A line
-  that isn't UTF-8 is a faulty line. The file is checked before the starting lake is looked for in it.
+  that isn't UTF-8, or holds a zero byte, is refused with `save the file as UTF-8 text`. The file is
+  checked before the starting lake is looked for in it.
 - A lake in my file that's too hard to check is refused with what to try: adding a `breaths:` line, or
   another number if it has one, or drawing less water. A refusal during play gives no such advice.
 - Each lake's check, each hint and each `breaths N` has the whole search limit to itself. A hint that

@@ -29,16 +29,21 @@ pub fn parse(contents: [u8], search_limit: Size = solver.max_stops) -> Lakes? {
     bytes = (raw.strip_suffix("\r") else raw).trim_chars(blanks)
     if bytes.is_empty() { continue }
 
-    if bytes.strip_prefix("lake:") is some(name) {
-      if current is some(draft) { lakes.push(draft.to_puzzle(search_limit)) }
+    if bytes.starts_with("lake:") and current is some(draft) {
+      lakes.push(draft.to_puzzle(search_limit))
+    }
+
+    // This comes before any other fault of the line's own.
+    text = decode(line, bytes)
+    if text.strip_prefix("lake:") is some(name) {
       if lakes.size == max_lakes {
         fail Fault { line, reason: "a file holds at most {max_lakes} lakes" }
       }
 
-      current = Draft.new(line, decode(line, name.trim_chars(blanks)))
+      current = Draft.new(line, name.trim_chars(blanks))
     } else {
       edit draft = current else fail Fault { line, reason: "begin a lake with lake: and its name" }
-      draft.add_line(line, decode(line, bytes))
+      draft.add_line(line, text)
     }
   }
 
@@ -47,8 +52,10 @@ pub fn parse(contents: [u8], search_limit: Size = solver.max_stops) -> Lakes? {
   lakes
 }
 
+// UTF-16 can pass for UTF-8, but for its zero bytes.
 fn decode(line: Int, bytes: [u8]) -> Str {
-  bytes.utf8() else fail Fault { line, reason: "save the file as UTF-8 text" }
+  if not bytes.has(0) and bytes.utf8() is some(text) { return text }
+  fail Fault { line, reason: "save the file as UTF-8 text" }
 }
 
 fn has_control_char(text: Str) -> Bool {

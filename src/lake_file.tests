@@ -74,7 +74,7 @@ test first_fault {
 }
 
 test "a bad character or number is refused on its own line" {
-  for control in "\u{0}\t\r\u{1b}\u{7f}\u{85}\u{9f}".chars {
+  for control in "\u{1}\t\r\u{1b}\u{7f}\u{85}\u{9f}".chars {
     expect fault_in("lake: A{control}B\nD~") == "1: a name can't hold control characters"
     expect fault_in("lake: A\nintro: a{control}b\nD~")
       == "2: an intro can't hold control characters"
@@ -135,9 +135,15 @@ test "a line that isn't UTF-8, or has a zero byte, gets that reason wherever it 
   rest = picks.map(pick => pieces[pick % pieces.size]).join("")
   for place in Place.all {
     for start in ["", "la", "lake:", "lake: B", "intro: ", "breaths: ", "Lake:", "D~"] {
+      // A lake: line still ends the lake before it, whose own fault comes first.
+      expected = if start.starts_with("lake:") and place is :after_name | :after_headings {
+        "1: A needs some rows"
+      } else {
+        "{place.before.count("\n") + 1}: save the file as UTF-8 text"
+      }
+
       for byte in [u8(0), stray] {
-        expect fault_in(concat([place.before, start, [byte], rest]))
-          == "{place.before.count("\n") + 1}: save the file as UTF-8 text"
+        expect fault_in(concat([place.before, start, [byte], rest])) == expected
       }
     }
   }
