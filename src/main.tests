@@ -746,3 +746,22 @@ test "a file in UTF-16 is told to be saved as UTF-8" with scenarios {
 
   with_game(() => expect_refused(file, "line 1: save the file as UTF-8 text"))
 }
+
+test "files that each begin with a byte order mark can be joined" with scenarios {
+  file = "\u{feff}{mill_pond}\u{feff}lake: Puddle\r\nD~\r\n\u{feff}\r\n  lake: Ditch\r\nD~~\r\n"
+  said = """
+    Lake 2 of 3: Puddle
+    Breaths left: 1 of 1. Water left: 1.
+       1  Mill Pond         3 breaths
+    >  2  Puddle            1 breath
+       3  Ditch             1 breath
+    The dragon breathes east and freezes 1 square.
+    Breaths left: 0 of 1. Water left: 0.
+    Puddle is glazed from bank to bank! Type next for another lake.
+    """
+
+  with_game(() => {
+    write_file("mine.txt", file)
+    expect_said("--lakes mine.txt 2", "lakes\nbe\n", said)
+  })
+}
