@@ -19,6 +19,21 @@ test "layout doesn't matter, and nor does the order of intro and breaths" {
     == [mill]
 }
 
+test "byte order marks that begin lines change neither the lakes nor a fault" (marked: List<u8>) {
+  plain = "lake: A\nintro: Hi\n\tbreaths: 2\r\nD~\n\n\r\n  lake: B\n # D ~\nlake: C\n~D\n"
+  var lines = plain.split('\n').map(line => "{line}")
+  for pick in marked { lines[pick % lines.size].insert(0, "\u{feff}") }
+  file = lines.join("\n")
+  expect lakes_in(file) == lakes_in(plain)
+  expect fault_in("{file}~") == fault_in("{plain}~")
+}
+
+test "a byte order mark anywhere else is an ordinary character" {
+  expect lakes_in("lake: \u{feff}A\nD~")[0].name == "\u{feff}A"
+  expect fault_in("lake: A\n{each(" \u{feff}D~", "D~\u{feff}")}")
+    == "2: a row can hold only D ~ . o ^ # and spaces"
+}
+
 test "the twelve lakes, copied from the game, are the same with their breaths or without" {
   has_breaths = each(true, false)
   var file = ""
