@@ -63,9 +63,10 @@ None.
 - Every lake is open from the start. One that's been won stays marked as glazed until the program
   ends, even after an undo. Nothing is saved.
 - `next` goes to the next lake that isn't glazed, and from the last lake comes round to the first.
-- In a file of lakes, a byte order mark at the start is ignored. A character is a Unicode code point,
-  and a tab inside a name or an intro is a control character. Breaths are digits with no sign. Any
-  number of spaces may come between squares, but no tabs. Two lakes may have the same name.
+- In a file of lakes, byte order marks are ignored at the very start of any line, and nowhere else.
+  A character is a Unicode code point, and a tab inside a name or an intro is a control character.
+  Breaths are digits with no sign. Any number of spaces may come between squares, but no tabs. Two
+  lakes may have the same name.
 - A hundredth lake, a second dragon or a drawing over 10 by 10 is at fault on its `lake:` line. A line
   that isn't UTF-8, or holds a zero byte, is refused with `save the file as UTF-8 text`. The file is
   checked before the starting lake is looked for in it.

@@ -57,9 +57,9 @@ The lakes are in src/puzzles.stet, beside their solutions, so don't look if you 
     echo "be e bs" | tmp/main --lakes tmp/mine.txt     # wins Mill Pond
     tmp/main --lakes tmp/mine.txt 2                    # starts on Puddle
 
-The file is UTF-8 text with 1 to 99 lakes, and is only read. Blank lines, Windows line endings, and
-spaces or tabs around a line or a value don't matter. Each lake has these, with the words in lower
-case:
+The file is UTF-8 text with 1 to 99 lakes, and is only read. Blank lines, Windows line endings, byte
+order marks that begin a line, and spaces or tabs around a line or a value don't matter. So files that
+end their last lines can be joined. Each lake has these, with the words in lower case:
 - `lake:` and a name of 1 to 16 characters.
 - If you like, `intro:` and `breaths:`, once each and in either order. Names and intros hold no
   control characters. Breaths run from 1 to 99. Without them, a lake gets the fewest that finish it.

@@ -24,9 +24,9 @@ type Draft {
 // fault is always that of the first faulty lake.
 pub fn parse(contents: [u8], search_limit: Size = solver.max_stops) -> Lakes? {
   var lakes = List<Puzzle>(), current: Draft? = none, line = 0
-  for raw in (contents.strip_prefix("\u{feff}") else contents).split('\n') {
+  for raw in contents.split('\n') {
     line += 1
-    bytes = (raw.strip_suffix("\r") else raw).trim_chars(blanks)
+    bytes = trim_line(raw)
     if bytes.is_empty() { continue }
 
     if bytes.starts_with("lake:") and current is some(draft) {
@@ -50,6 +50,13 @@ pub fn parse(contents: [u8], search_limit: Size = solver.max_stops) -> Lakes? {
   last = try current
   lakes.push(last.to_puzzle(search_limit))
   lakes
+}
+
+// Drops any byte order marks at the very start, a Windows line ending, and the blanks at each end.
+fn trim_line(raw: [u8]) -> [u8] {
+  var bytes = raw
+  while bytes.strip_prefix("\u{feff}") is some(rest) { bytes = rest }
+  (bytes.strip_suffix("\r") else bytes).trim_chars(blanks)
 }
 
 // UTF-16 can pass for UTF-8, but for its zero bytes.
