@@ -59,6 +59,7 @@ pub fn for_game(game: Game) -> Hint {
 
   known_wins = Set.of(known_way)
   for index, earlier in reverse game.past {
+    // Every later position is lost, so the first that isn't takes back the fewest moves.
     invariant every later in index..game.past.size { game.past[later].is_lost() }
 
     if known_wins.has(earlier) { return :undo(game.past.size - index) }
@@ -66,9 +67,12 @@ pub fn for_game(game: Game) -> Hint {
     if earlier_way is not none { return :undo(game.past.size - index) }
   }
 
-  // This is never reached, since the game began at a start that has a solution, even if the player
-  // set its breaths.
-  prove false by { puzzles.can_be_finished(game.puzzle) }
+  // This is never reached.
+  prove false by {
+    // The game began at a start that has a solution, even if the player set its breaths.
+    puzzles.can_be_finished(game.puzzle)
+  }
+
   panic("every lake can be finished from its start")
 }
 
@@ -91,16 +95,15 @@ pub fn following_hints_wins(puzzle: Puzzle) -> Bool {
   claim terminates
 
   way = puzzle.known_way()
-  proof puzzles.can_be_finished(puzzle)
   var game = Game.new([puzzle], 1)
   while for_game(game) is :play(moves) {
+    // The game can still be won, and under a limit it's still on the known way.
     invariant game.puzzle == puzzle and not game.position.is_lost()
     invariant if puzzle.hint_limit is not none { way.has(game.position) }
     decreases game.position.breaths
 
     spec from = game.position
     for done, move in moves {
-      invariant game.puzzle == puzzle
       invariant any rest: List<Move> { game.position.wins_with(moves[done..] + rest) }
       invariant game.position.breaths == from.breaths - if done == moves.size { 1 } else { 0 }
       invariant if puzzle.hint_limit is not none and way.find(from) is some(at) {

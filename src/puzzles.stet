@@ -51,10 +51,6 @@ pub fn Puzzle.known_way(self) -> List<Position> {
   var way: List<Position> = [@start]
   for at, move in @solution {
     invariant way.size == at + 1 and way[0] == @start
-    invariant every done in 0..at {
-      way[done].after(@solution[done]) returns next and next == way[done + 1]
-    }
-
     invariant every done, position in way { position.wins_with(@solution[done..]) }
 
     next = way[at].after(move) catch _ { panic("a solution's moves are allowed") }
@@ -98,7 +94,6 @@ pub fn Puzzle.with_breaths(self, breaths: Size) -> Puzzle {
   var solver = Solver.new(@hint_limit)
   way = solver.solve(start) catch _ { fail BreathsRefusal.too_hard_to_check }
   solution = way else fail BreathsRefusal.too_few
-  proof wins_with_its_breaths(start, start, solution)
   Puzzle { ..copy self, start, solution }
 }
 
