@@ -85,3 +85,7 @@ The six cases above still stand, since the code hasn't changed. These are smalle
    name, but a fault spells it out: `Pond\xe2\x80\x8e needs 2 breaths`.
 4. **A no-break space isn't a space.** A pasted drawing that has one looks right, but is refused with
    `a row can hold only D ~ . o ^ # and spaces`.
+
+## Mended since these reviews
+The first review's cases 1, 2 and 6, the wording in its case 4, and the UTF-16 bug. As its case 1
+says, a file that states plenty of breaths can still be too hard to check.
