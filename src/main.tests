@@ -5,19 +5,85 @@ import ./notation
 import ./picture
 import ./words
 
+// ---- Running the game ----
+
 fn with_game(scene: fn()) { scenarios.run(main, autostart: false, scene) }
 
-test "every lake is won by typing its solution, and not a move sooner" with scenarios {
-  with_game(() => {
-    for index, puzzle in puzzles.all {
-      moves = notation.write_moves(puzzle.solution)
-      all_but_last = notation.write_moves(puzzle.solution[..puzzle.solution.size - 1])
-      victory = "{puzzle.name} is glazed"
-      expect run_command("{index + 1}", input: moves).stdout.contains(victory)
-      expect not run_command("{index + 1}", input: all_but_last).stdout.contains(victory)
-    }
-  })
+// All that the game prints for this input, starting on the first lake.
+fn transcript(input: Str) -> Text {
+  result = run_command("", input: input)
+  expect result.exit_code == 0 and result.stderr == ""
+  result.stdout
 }
+
+// The stray lines have to add just `added` to the output, and leave all the rest as it would be.
+fn expect_only_adds(before: Str, stray: Str, after: Str, added: Str) {
+  head = transcript(before)
+  tail = transcript(before + after)[head.size..]
+  expect transcript("{before}{stray}{after}") == "{head}{added}{tail}"
+}
+
+// `shown` is all that's printed after the welcome and the help.
+fn expect_played(file: Str, first_lake: Str, input: Str, shown: Str) {
+  write_file("mine.txt", file)
+  result = run_command("--lakes mine.txt {first_lake}".trim(), input: input)
+  expect result == CommandResult { stdout: "{words.welcome}\n\n{words.help}\n\n{shown}\n\n" }
+}
+
+// `said` is all that's printed after the welcome and the help, less the drawings and blank lines.
+fn expect_said(arguments: Str, input: Str, said: Str) {
+  result = run_command(arguments, input: input)
+  expect result.exit_code == 0 and result.stderr == ""
+  expect without_drawings(result.stdout.trim_prefix("{words.welcome}\n\n{words.help}")) == said
+}
+
+// The replies to `input`, when it follows the line `first` on the lakes in mine.txt.
+fn said_after(first: Str, input: Str) -> Text {
+  head = run_command("--lakes mine.txt", input: first).stdout
+  result = run_command("--lakes mine.txt", input: "{first}\n{input}")
+  expect result.exit_code == 0 and result.stderr == ""
+  without_drawings(result.stdout.trim_prefix(head))
+}
+
+fn without_drawings(output: Str) -> Text {
+  output.lines().filter(line => not line.is_empty() and not line.starts_with("  #")).join("\n")
+}
+
+fn expect_refused(file: [u8], message: Str, arguments: Str = "--lakes mine.txt") {
+  write_file("mine.txt", file)
+  expect run_command(arguments, input: "be\n")
+    == CommandResult { exit_code: 2, stderr: "glaze: {message}\n" }
+}
+
+// ---- Sample lakes and replies ----
+
+const mill_pond = "lake: Mill Pond\nintro: Mind the corner.\nbreaths: 3\nD ~ ~ ~\n# # # ~\n"
+
+const delta = """
+  lake: Delta
+  breaths: 17
+  .D.#~.~~~.
+  #~#o~.~~~o
+  #~#o~~~~~.
+  #~~~~~oo~.
+  ##oo~~o.~~
+  oooo~~oo~~
+  o~~~~~~~~~
+  o~ooo~oo~~
+  o~oooooo~~
+  o~oo.~~~~~
+  """
+
+const marsh =
+  "lake: Marsh\nbreaths: 99\n~o~~D~.\n~~~~~..\n..~~oo~\n..~.~.~\no.~.~~.\n~~o~ooo\n.~~.~..\n"
+
+const marsh_in_12 =
+  "bs s e bs s bw w n bn n e s w bw n bw e s w s e s bs n e s w bs n w s bs w s bs e n bw s w s be"
+
+const after_r = "To begin this lake again, type the whole word: restart\n\n"
+const after_q = "To stop playing, type the whole word: quit\n\n"
+
+// ---- Arguments, input and output ----
 
 test "each line is answered before the next is typed, and quit ends the game" with scenarios {
   with_game(() => {
@@ -38,52 +104,6 @@ test "one session answers every line in order, and none after quit" with scenari
   with_game(() => {
     result = run_command("2", input: "{lines.join("\n")}\nlook\n")
     expect result.stdout == expected and result.exit_code == 0
-  })
-}
-
-// All that the game prints for this input, starting on the first lake.
-fn transcript(input: Str) -> Text {
-  result = run_command("", input: input)
-  expect result.exit_code == 0 and result.stderr == ""
-  result.stdout
-}
-
-const after_r = "To begin this lake again, type the whole word: restart\n\n"
-const after_q = "To stop playing, type the whole word: quit\n\n"
-
-// The stray lines have to add just `added` to the output, and leave all the rest as it would be.
-fn expect_only_adds(before: Str, stray: Str, after: Str, added: Str) {
-  head = transcript(before)
-  tail = transcript(before + after)[head.size..]
-  expect transcript("{before}{stray}{after}") == "{head}{added}{tail}"
-}
-
-test "play goes on after a stray r or q, as if it hadn't been typed" with scenarios {
-  with_game(() => {
-    expect_only_adds("be e bs\n", "r\n", "undo\n", after_r)
-    expect_only_adds("be e bs s bw\nnext\n", "q\n", "lakes\n", after_q)
-    expect_only_adds("lake 2\nbe e\n", "  R  \n\tQ\n", "look\n", after_r + after_q)
-    expect_only_adds("be e bs s bw\n", "r\nq\n", "look\nquit\nlook\n", after_r + after_q)
-  })
-}
-
-test "no line of one character ends the game or loses more than one move" with scenarios {
-  keys = List.filled_by(128, code => Char(u8(code))) + "éｒｑ\u{a0}\u{feff}🐉".char_list()
-  with_game(() => {
-    for key in keys {
-      // Whatever the key does, two of the three moves are still there, and lake 1 is glazed.
-      output = transcript("be e bs s bw\nnext\nbe e bn\n{key}\nundo 2\nlakes\n")
-      expect output.contains("Took back 2 moves.")
-      expect output.contains("Horseshoe Creek   3 breaths  glazed\n>  2  The Crossing")
-    }
-  })
-}
-
-test "h, u, ? and exit stand for their commands" with scenarios {
-  with_game(() => {
-    short = transcript("h\nbeast e\nu\n?\nRESTART\nu\nexit\nlook\n")
-    expect short == transcript("hint\nbe e\nundo\nhelp\nrestart\nundo\nquit\n")
-    expect short.ends_with("There's no move to take back.\n\n{words.goodbye}\n\n")
   })
 }
 
@@ -136,14 +156,210 @@ test "a terminal shows the same lake with NO_COLOR as without it" with scenarios
   })
 }
 
-const mill_pond = "lake: Mill Pond\nintro: Mind the corner.\nbreaths: 3\nD ~ ~ ~\n# # # ~\n"
+// ---- Moves and commands ----
 
-// `shown` is all that's printed after the welcome and the help.
-fn expect_played(file: Str, first_lake: Str, input: Str, shown: Str) {
-  write_file("mine.txt", file)
-  result = run_command("--lakes mine.txt {first_lake}".trim(), input: input)
-  expect result == CommandResult { stdout: "{words.welcome}\n\n{words.help}\n\n{shown}\n\n" }
+test "every lake is won by typing its solution, and not a move sooner" with scenarios {
+  with_game(() => {
+    for index, puzzle in puzzles.all {
+      moves = notation.write_moves(puzzle.solution)
+      all_but_last = notation.write_moves(puzzle.solution[..puzzle.solution.size - 1])
+      victory = "{puzzle.name} is glazed"
+      expect run_command("{index + 1}", input: moves).stdout.contains(victory)
+      expect not run_command("{index + 1}", input: all_but_last).stdout.contains(victory)
+    }
+  })
 }
+
+test "h, u, ? and exit stand for their commands" with scenarios {
+  with_game(() => {
+    short = transcript("h\nbeast e\nu\n?\nRESTART\nu\nexit\nlook\n")
+    expect short == transcript("hint\nbe e\nundo\nhelp\nrestart\nundo\nquit\n")
+    expect short.ends_with("There's no move to take back.\n\n{words.goodbye}\n\n")
+  })
+}
+
+test "play goes on after a stray r or q, as if it hadn't been typed" with scenarios {
+  with_game(() => {
+    expect_only_adds("be e bs\n", "r\n", "undo\n", after_r)
+    expect_only_adds("be e bs s bw\nnext\n", "q\n", "lakes\n", after_q)
+    expect_only_adds("lake 2\nbe e\n", "  R  \n\tQ\n", "look\n", after_r + after_q)
+    expect_only_adds("be e bs s bw\n", "r\nq\n", "look\nquit\nlook\n", after_r + after_q)
+  })
+}
+
+test "no line of one character ends the game or loses more than one move" with scenarios {
+  keys = List.filled_by(128, code => Char(u8(code))) + "éｒｑ\u{a0}\u{feff}🐉".char_list()
+  with_game(() => {
+    for key in keys {
+      // Whatever the key does, two of the three moves are still there, and lake 1 is glazed.
+      output = transcript("be e bs s bw\nnext\nbe e bn\n{key}\nundo 2\nlakes\n")
+      expect output.contains("Took back 2 moves.")
+      expect output.contains("Horseshoe Creek   3 breaths  glazed\n>  2  The Crossing")
+    }
+  })
+}
+
+// ---- Setting the breaths ----
+
+test "the status, a restart and the list go by the breaths that were set" with scenarios {
+  input = "be e\nbreaths 5\nundo\nbe\nrestart\nlakes\nhelp\n"
+  said = """
+    Lake 1 of 12: Horseshoe Creek
+    Breathe east with be, then slide along your new ice with e.
+    Breaths left: 3 of 3. Water left: 9.
+    The dragon breathes east and freezes 3 squares.
+    The dragon slides 3 squares east and flumps into the snowy bank.
+    Breaths left: 2 of 3. Water left: 6.
+    Lake 1 of 12: Horseshoe Creek
+    Breathe east with be, then slide along your new ice with e.
+    Breaths left: 5 of 5. Water left: 9.
+    There's no move to take back.
+    The dragon breathes east and freezes 3 squares.
+    Breaths left: 4 of 5. Water left: 6.
+    Lake 1 of 12: Horseshoe Creek
+    Breathe east with be, then slide along your new ice with e.
+    Breaths left: 5 of 5. Water left: 9.
+    >  1  Horseshoe Creek   5 breaths
+       2  The Crossing      4 breaths
+       3  Two Stones        5 breaths
+       4  Otter Pool        5 breaths
+       5  Willow Pond       6 breaths
+       6  Heron's Rest      7 breaths
+       7  Moon Mirror       8 breaths
+       8  The Holt          9 breaths
+       9  Troll's Teeth    10 breaths
+      10  Castle Moat      11 breaths
+      11  Longwater        12 breaths
+      12  Dawn Mere        12 breaths
+    A breath freezes the water in the three squares ahead, but can't reach past a
+    bank or a rock. On ice the dragon can't stop: it slides until it meets a bank,
+    a rock or open water. Slides are free.
+      D dragon   ~ water   . ice   o otter hole   ^ rock   # bank
+      bn be bs bw   breathe north (up), east, south or west
+      n e s w       slide that way; several moves fit on a line, as in: be e bs
+      undo [N]      take back the last move, or the last N
+      restart       begin this lake again
+      breaths N     begin this lake again with N breaths
+      hint          ask an otter for the next breath, or where you went wrong
+      next          go on to the next lake that isn't glazed
+      lakes         list the lakes; lake N goes to one
+      look, help, quit
+    """
+
+  with_game(() => expect_said("", input, said))
+}
+
+test "a lake keeps its breaths while another is played" with scenarios {
+  input = "  BREATHS   99 \nlake 1\nbe e bs s bw\nnext\nlakes\n"
+  said = """
+    Lake 2 of 12: The Crossing
+    Open water stops a slide. Don't freeze your brake until you've used it.
+    Breaths left: 4 of 4. Water left: 9.
+    Lake 2 of 12: The Crossing
+    Open water stops a slide. Don't freeze your brake until you've used it.
+    Breaths left: 99 of 99. Water left: 9.
+    Lake 1 of 12: Horseshoe Creek
+    Breathe east with be, then slide along your new ice with e.
+    Breaths left: 3 of 3. Water left: 9.
+    The dragon breathes east and freezes 3 squares.
+    The dragon slides 3 squares east and flumps into the snowy bank.
+    The dragon breathes south and freezes 3 squares.
+    The dragon slides 3 squares south and flumps into the snowy bank.
+    The dragon breathes west and freezes 3 squares.
+    Breaths left: 0 of 3. Water left: 0.
+    Horseshoe Creek is glazed from bank to bank! Type next for another lake.
+    Lake 2 of 12: The Crossing
+    Open water stops a slide. Don't freeze your brake until you've used it.
+    Breaths left: 99 of 99. Water left: 9.
+       1  Horseshoe Creek   3 breaths  glazed
+    >  2  The Crossing     99 breaths
+       3  Two Stones        5 breaths
+       4  Otter Pool        5 breaths
+       5  Willow Pond       6 breaths
+       6  Heron's Rest      7 breaths
+       7  Moon Mirror       8 breaths
+       8  The Holt          9 breaths
+       9  Troll's Teeth    10 breaths
+      10  Castle Moat      11 breaths
+      11  Longwater        12 breaths
+      12  Dawn Mere        12 breaths
+    """
+
+  with_game(() => expect_said("2", input, said))
+}
+
+test "a glazed lake stays glazed, and its breaths can be set again or put back" with scenarios {
+  input = "be e bs s bw\nbreaths 04\nlakes\nbe e\nbreaths 4\nundo\nbreaths 3\n"
+  said = """
+    Lake 1 of 12: Horseshoe Creek
+    Breathe east with be, then slide along your new ice with e.
+    Breaths left: 3 of 3. Water left: 9.
+    The dragon breathes east and freezes 3 squares.
+    The dragon slides 3 squares east and flumps into the snowy bank.
+    The dragon breathes south and freezes 3 squares.
+    The dragon slides 3 squares south and flumps into the snowy bank.
+    The dragon breathes west and freezes 3 squares.
+    Breaths left: 0 of 3. Water left: 0.
+    Horseshoe Creek is glazed from bank to bank! Type next for another lake.
+    Lake 1 of 12: Horseshoe Creek
+    Breathe east with be, then slide along your new ice with e.
+    Breaths left: 4 of 4. Water left: 9.
+    >  1  Horseshoe Creek   4 breaths  glazed
+       2  The Crossing      4 breaths
+       3  Two Stones        5 breaths
+       4  Otter Pool        5 breaths
+       5  Willow Pond       6 breaths
+       6  Heron's Rest      7 breaths
+       7  Moon Mirror       8 breaths
+       8  The Holt          9 breaths
+       9  Troll's Teeth    10 breaths
+      10  Castle Moat      11 breaths
+      11  Longwater        12 breaths
+      12  Dawn Mere        12 breaths
+    The dragon breathes east and freezes 3 squares.
+    The dragon slides 3 squares east and flumps into the snowy bank.
+    Breaths left: 3 of 4. Water left: 6.
+    Lake 1 of 12: Horseshoe Creek
+    Breathe east with be, then slide along your new ice with e.
+    Breaths left: 4 of 4. Water left: 9.
+    There's no move to take back.
+    Lake 1 of 12: Horseshoe Creek
+    Breathe east with be, then slide along your new ice with e.
+    Breaths left: 3 of 3. Water left: 9.
+    """
+
+  with_game(() => expect_said("", input, said))
+}
+
+test "a mistyped breaths line changes nothing, and breath s still breathes" with scenarios {
+  input = "be e\nbreaths\nbreaths 0\nbreaths 100\nbreaths +5\nbreaths south\n"
+    + "breaths 99999999999999999999\nbreaths 5 be\nbs breaths 5\nbreath 5\nbreath s\nundo 3\n"
+  said = """
+    Lake 1 of 12: Horseshoe Creek
+    Breathe east with be, then slide along your new ice with e.
+    Breaths left: 3 of 3. Water left: 9.
+    The dragon breathes east and freezes 3 squares.
+    The dragon slides 3 squares east and flumps into the snowy bank.
+    Breaths left: 2 of 3. Water left: 6.
+    How many breaths? Type breaths and a number from 1 to 99, as in: breaths 20
+    How many breaths? Type breaths and a number from 1 to 99, as in: breaths 20
+    How many breaths? Type breaths and a number from 1 to 99, as in: breaths 20
+    How many breaths? Type breaths and a number from 1 to 99, as in: breaths 20
+    How many breaths? Type breaths and a number from 1 to 99, as in: breaths 20
+    How many breaths? Type breaths and a number from 1 to 99, as in: breaths 20
+    The dragon tilts its head. Type help to see the words that it knows.
+    The dragon tilts its head. Type help to see the words that it knows.
+    Which way? Add north, east, south or west.
+    The dragon breathes south and freezes 3 squares.
+    Breaths left: 1 of 3. Water left: 3.
+    Took back 3 moves.
+    Breaths left: 3 of 3. Water left: 9.
+    """
+
+  with_game(() => expect_said("", input, said))
+}
+
+// ---- Playing a file's lakes ----
 
 test "a file's lakes are played in place of the twelve, through to morning" with scenarios {
   file = "{mill_pond}\nlake: Puddle\nD~\n"
@@ -356,212 +572,23 @@ test "a file may have more than twelve lakes, each given its fewest breaths" wit
   with_game(() => expect_played(file, "13", "lakes\nbe e be e\nhint\nundo\nbn bs\nnext\n", shown))
 }
 
-fn expect_refused(file: [u8], message: Str, arguments: Str = "--lakes mine.txt") {
-  write_file("mine.txt", file)
-  expect run_command(arguments, input: "be\n")
-    == CommandResult { exit_code: 2, stderr: "glaze: {message}\n" }
-}
+test "files that each begin with a byte order mark can be joined" with scenarios {
+  file = "\u{feff}{mill_pond}\u{feff}lake: Puddle\r\nD~\r\n\u{feff}\r\n  lake: Ditch\r\nD~~\r\n"
+  said = """
+    Lake 2 of 3: Puddle
+    Breaths left: 1 of 1. Water left: 1.
+       1  Mill Pond         3 breaths
+    >  2  Puddle            1 breath
+       3  Ditch             1 breath
+    The dragon breathes east and freezes 1 square.
+    Breaths left: 0 of 1. Water left: 0.
+    Puddle is glazed from bank to bank! Type next for another lake.
+    """
 
-test "the first faulty lake stops the game before it prints anything" with scenarios {
-  crossroads = "lake: Crossroads\nbreaths: 2\n###~###\n###~###\nD~~~~~~\n###~###\n"
   with_game(() => {
-    expect_refused(
-      "{mill_pond}\n{crossroads}\nlake: Smudge\nD~x\n",
-      "line 7: Crossroads needs 4 breaths",
-    )
-    expect_refused(
-      "lake: Side Pocket\nbreaths: 20\nD ~ ~ ~\n# ~ # #\n",
-      "line 1: Side Pocket can't be finished",
-    )
-    expect_refused(
-      "{mill_pond}\nlake: Ragged\n\n~ ~ ~\n~ ~\n~ ~ ~\n",
-      "line 10: this row needs 3 squares, like the first, but has 2",
-    )
-    expect_refused("lake: \"Étang\" \\ 🐉\nD#~", "line 1: \"Étang\" \\ 🐉 can't be finished")
+    write_file("mine.txt", file)
+    expect_said("--lakes mine.txt 2", "lakes\nbe\n", said)
   })
-}
-
-test "a file needs some lakes, and has to have the starting one" with scenarios {
-  with_game(() => {
-    expect_refused("\n", "the file has no lakes; begin one with lake: NAME")
-    expect_refused(mill_pond, "LAKE isn't valid (see --help)", "--lakes mine.txt 2")
-  })
-}
-
-test "a file that can't be read is named" with scenarios {
-  with_game(() => {
-    expect run_command("--lakes missing.txt")
-      == CommandResult { exit_code: 1, stderr: "glaze: \"missing.txt\": no such file or folder\n" }
-  })
-}
-
-// `said` is all that's printed after the welcome and the help, less the drawings and blank lines.
-fn expect_said(arguments: Str, input: Str, said: Str) {
-  result = run_command(arguments, input: input)
-  expect result.exit_code == 0 and result.stderr == ""
-  expect without_drawings(result.stdout.trim_prefix("{words.welcome}\n\n{words.help}")) == said
-}
-
-fn without_drawings(output: Str) -> Text {
-  output.lines().filter(line => not line.is_empty() and not line.starts_with("  #")).join("\n")
-}
-
-test "the status, a restart and the list go by the breaths that were set" with scenarios {
-  input = "be e\nbreaths 5\nundo\nbe\nrestart\nlakes\nhelp\n"
-  said = """
-    Lake 1 of 12: Horseshoe Creek
-    Breathe east with be, then slide along your new ice with e.
-    Breaths left: 3 of 3. Water left: 9.
-    The dragon breathes east and freezes 3 squares.
-    The dragon slides 3 squares east and flumps into the snowy bank.
-    Breaths left: 2 of 3. Water left: 6.
-    Lake 1 of 12: Horseshoe Creek
-    Breathe east with be, then slide along your new ice with e.
-    Breaths left: 5 of 5. Water left: 9.
-    There's no move to take back.
-    The dragon breathes east and freezes 3 squares.
-    Breaths left: 4 of 5. Water left: 6.
-    Lake 1 of 12: Horseshoe Creek
-    Breathe east with be, then slide along your new ice with e.
-    Breaths left: 5 of 5. Water left: 9.
-    >  1  Horseshoe Creek   5 breaths
-       2  The Crossing      4 breaths
-       3  Two Stones        5 breaths
-       4  Otter Pool        5 breaths
-       5  Willow Pond       6 breaths
-       6  Heron's Rest      7 breaths
-       7  Moon Mirror       8 breaths
-       8  The Holt          9 breaths
-       9  Troll's Teeth    10 breaths
-      10  Castle Moat      11 breaths
-      11  Longwater        12 breaths
-      12  Dawn Mere        12 breaths
-    A breath freezes the water in the three squares ahead, but can't reach past a
-    bank or a rock. On ice the dragon can't stop: it slides until it meets a bank,
-    a rock or open water. Slides are free.
-      D dragon   ~ water   . ice   o otter hole   ^ rock   # bank
-      bn be bs bw   breathe north (up), east, south or west
-      n e s w       slide that way; several moves fit on a line, as in: be e bs
-      undo [N]      take back the last move, or the last N
-      restart       begin this lake again
-      breaths N     begin this lake again with N breaths
-      hint          ask an otter for the next breath, or where you went wrong
-      next          go on to the next lake that isn't glazed
-      lakes         list the lakes; lake N goes to one
-      look, help, quit
-    """
-
-  with_game(() => expect_said("", input, said))
-}
-
-test "a lake keeps its breaths while another is played" with scenarios {
-  input = "  BREATHS   99 \nlake 1\nbe e bs s bw\nnext\nlakes\n"
-  said = """
-    Lake 2 of 12: The Crossing
-    Open water stops a slide. Don't freeze your brake until you've used it.
-    Breaths left: 4 of 4. Water left: 9.
-    Lake 2 of 12: The Crossing
-    Open water stops a slide. Don't freeze your brake until you've used it.
-    Breaths left: 99 of 99. Water left: 9.
-    Lake 1 of 12: Horseshoe Creek
-    Breathe east with be, then slide along your new ice with e.
-    Breaths left: 3 of 3. Water left: 9.
-    The dragon breathes east and freezes 3 squares.
-    The dragon slides 3 squares east and flumps into the snowy bank.
-    The dragon breathes south and freezes 3 squares.
-    The dragon slides 3 squares south and flumps into the snowy bank.
-    The dragon breathes west and freezes 3 squares.
-    Breaths left: 0 of 3. Water left: 0.
-    Horseshoe Creek is glazed from bank to bank! Type next for another lake.
-    Lake 2 of 12: The Crossing
-    Open water stops a slide. Don't freeze your brake until you've used it.
-    Breaths left: 99 of 99. Water left: 9.
-       1  Horseshoe Creek   3 breaths  glazed
-    >  2  The Crossing     99 breaths
-       3  Two Stones        5 breaths
-       4  Otter Pool        5 breaths
-       5  Willow Pond       6 breaths
-       6  Heron's Rest      7 breaths
-       7  Moon Mirror       8 breaths
-       8  The Holt          9 breaths
-       9  Troll's Teeth    10 breaths
-      10  Castle Moat      11 breaths
-      11  Longwater        12 breaths
-      12  Dawn Mere        12 breaths
-    """
-
-  with_game(() => expect_said("2", input, said))
-}
-
-test "a glazed lake stays glazed, and its breaths can be set again or put back" with scenarios {
-  input = "be e bs s bw\nbreaths 04\nlakes\nbe e\nbreaths 4\nundo\nbreaths 3\n"
-  said = """
-    Lake 1 of 12: Horseshoe Creek
-    Breathe east with be, then slide along your new ice with e.
-    Breaths left: 3 of 3. Water left: 9.
-    The dragon breathes east and freezes 3 squares.
-    The dragon slides 3 squares east and flumps into the snowy bank.
-    The dragon breathes south and freezes 3 squares.
-    The dragon slides 3 squares south and flumps into the snowy bank.
-    The dragon breathes west and freezes 3 squares.
-    Breaths left: 0 of 3. Water left: 0.
-    Horseshoe Creek is glazed from bank to bank! Type next for another lake.
-    Lake 1 of 12: Horseshoe Creek
-    Breathe east with be, then slide along your new ice with e.
-    Breaths left: 4 of 4. Water left: 9.
-    >  1  Horseshoe Creek   4 breaths  glazed
-       2  The Crossing      4 breaths
-       3  Two Stones        5 breaths
-       4  Otter Pool        5 breaths
-       5  Willow Pond       6 breaths
-       6  Heron's Rest      7 breaths
-       7  Moon Mirror       8 breaths
-       8  The Holt          9 breaths
-       9  Troll's Teeth    10 breaths
-      10  Castle Moat      11 breaths
-      11  Longwater        12 breaths
-      12  Dawn Mere        12 breaths
-    The dragon breathes east and freezes 3 squares.
-    The dragon slides 3 squares east and flumps into the snowy bank.
-    Breaths left: 3 of 4. Water left: 6.
-    Lake 1 of 12: Horseshoe Creek
-    Breathe east with be, then slide along your new ice with e.
-    Breaths left: 4 of 4. Water left: 9.
-    There's no move to take back.
-    Lake 1 of 12: Horseshoe Creek
-    Breathe east with be, then slide along your new ice with e.
-    Breaths left: 3 of 3. Water left: 9.
-    """
-
-  with_game(() => expect_said("", input, said))
-}
-
-test "a mistyped breaths line changes nothing, and breath s still breathes" with scenarios {
-  input = "be e\nbreaths\nbreaths 0\nbreaths 100\nbreaths +5\nbreaths south\n"
-    + "breaths 99999999999999999999\nbreaths 5 be\nbs breaths 5\nbreath 5\nbreath s\nundo 3\n"
-  said = """
-    Lake 1 of 12: Horseshoe Creek
-    Breathe east with be, then slide along your new ice with e.
-    Breaths left: 3 of 3. Water left: 9.
-    The dragon breathes east and freezes 3 squares.
-    The dragon slides 3 squares east and flumps into the snowy bank.
-    Breaths left: 2 of 3. Water left: 6.
-    How many breaths? Type breaths and a number from 1 to 99, as in: breaths 20
-    How many breaths? Type breaths and a number from 1 to 99, as in: breaths 20
-    How many breaths? Type breaths and a number from 1 to 99, as in: breaths 20
-    How many breaths? Type breaths and a number from 1 to 99, as in: breaths 20
-    How many breaths? Type breaths and a number from 1 to 99, as in: breaths 20
-    How many breaths? Type breaths and a number from 1 to 99, as in: breaths 20
-    The dragon tilts its head. Type help to see the words that it knows.
-    The dragon tilts its head. Type help to see the words that it knows.
-    Which way? Add north, east, south or west.
-    The dragon breathes south and freezes 3 squares.
-    Breaths left: 1 of 3. Water left: 3.
-    Took back 3 moves.
-    Breaths left: 3 of 3. Water left: 9.
-    """
-
-  with_game(() => expect_said("", input, said))
 }
 
 test "a file's lakes can be given fewer breaths, and a win with them counts" with scenarios {
@@ -630,20 +657,7 @@ test "a spare breath turns a dead end into a way to win" with scenarios {
   })
 }
 
-const delta = """
-  lake: Delta
-  breaths: 17
-  .D.#~.~~~.
-  #~#o~.~~~o
-  #~#o~~~~~.
-  #~~~~~oo~.
-  ##oo~~o.~~
-  oooo~~oo~~
-  o~~~~~~~~~
-  o~ooo~oo~~
-  o~oooooo~~
-  o~oo.~~~~~
-  """
+// ---- Lakes that are too hard to search ----
 
 test "more breaths don't take the hints away" with scenarios {
   said = """
@@ -684,12 +698,6 @@ test "a hint leads back from a dead end to a start that's too hard to search" wi
   })
 }
 
-const marsh =
-  "lake: Marsh\nbreaths: 99\n~o~~D~.\n~~~~~..\n..~~oo~\n..~.~.~\no.~.~~.\n~~o~ooo\n.~~.~..\n"
-
-const marsh_in_12 =
-  "bs s e bs s bw w n bn n e s w bw n bw e s w s e s bs n e s w bs n w s bs w s bs e n bw s w s be"
-
 test "a number that I've won with is taken, though it's too hard to check" with scenarios {
   said = """
     Lake 1 of 1: Marsh
@@ -727,12 +735,25 @@ test "it's still taken after an undo, a restart and another lake" with scenarios
   })
 }
 
-// The replies to `input`, when it follows the line `first` on the lakes in mine.txt.
-fn said_after(first: Str, input: Str) -> Text {
-  head = run_command("--lakes mine.txt", input: first).stdout
-  result = run_command("--lakes mine.txt", input: "{first}\n{input}")
-  expect result.exit_code == 0 and result.stderr == ""
-  without_drawings(result.stdout.trim_prefix(head))
+// ---- Refusing a file ----
+
+test "the first faulty lake stops the game before it prints anything" with scenarios {
+  crossroads = "lake: Crossroads\nbreaths: 2\n###~###\n###~###\nD~~~~~~\n###~###\n"
+  with_game(() => {
+    expect_refused(
+      "{mill_pond}\n{crossroads}\nlake: Smudge\nD~x\n",
+      "line 7: Crossroads needs 4 breaths",
+    )
+    expect_refused(
+      "lake: Side Pocket\nbreaths: 20\nD ~ ~ ~\n# ~ # #\n",
+      "line 1: Side Pocket can't be finished",
+    )
+    expect_refused(
+      "{mill_pond}\nlake: Ragged\n\n~ ~ ~\n~ ~\n~ ~ ~\n",
+      "line 10: this row needs 3 squares, like the first, but has 2",
+    )
+    expect_refused("lake: \"Étang\" \\ 🐉\nD#~", "line 1: \"Étang\" \\ 🐉 can't be finished")
+  })
 }
 
 test "a file in UTF-16 is told to be saved as UTF-8" with scenarios {
@@ -747,21 +768,16 @@ test "a file in UTF-16 is told to be saved as UTF-8" with scenarios {
   with_game(() => expect_refused(file, "line 1: save the file as UTF-8 text"))
 }
 
-test "files that each begin with a byte order mark can be joined" with scenarios {
-  file = "\u{feff}{mill_pond}\u{feff}lake: Puddle\r\nD~\r\n\u{feff}\r\n  lake: Ditch\r\nD~~\r\n"
-  said = """
-    Lake 2 of 3: Puddle
-    Breaths left: 1 of 1. Water left: 1.
-       1  Mill Pond         3 breaths
-    >  2  Puddle            1 breath
-       3  Ditch             1 breath
-    The dragon breathes east and freezes 1 square.
-    Breaths left: 0 of 1. Water left: 0.
-    Puddle is glazed from bank to bank! Type next for another lake.
-    """
-
+test "a file needs some lakes, and has to have the starting one" with scenarios {
   with_game(() => {
-    write_file("mine.txt", file)
-    expect_said("--lakes mine.txt 2", "lakes\nbe\n", said)
+    expect_refused("\n", "the file has no lakes; begin one with lake: NAME")
+    expect_refused(mill_pond, "LAKE isn't valid (see --help)", "--lakes mine.txt 2")
+  })
+}
+
+test "a file that can't be read is named" with scenarios {
+  with_game(() => {
+    expect run_command("--lakes missing.txt")
+      == CommandResult { exit_code: 1, stderr: "glaze: \"missing.txt\": no such file or folder\n" }
   })
 }
