@@ -1,6 +1,8 @@
 // These tests run the real main on a simulated machine.
 import extra/tui
-import server/scenarios { CommandResult, becomes_true, run_command, start_command, write_file }
+import server/scenarios {
+  CommandResult, HostProcess, becomes_true, run_command, start_command, write_file,
+}
 import ./notation
 import ./picture
 import ./words
@@ -9,19 +11,37 @@ import ./words
 
 fn with_game(scene: fn()) { scenarios.run(main, autostart: false, scene) }
 
-// All that the game prints for this input, starting on the first lake.
-fn transcript(input: Str) -> Text {
-  result = run_command("", input: input)
-  expect result.exit_code == 0 and result.stderr == ""
-  result.stdout
+// A game that's waiting for a line. `opening` is what it printed after the welcome and the help.
+type RunningGame { process: HostProcess, opening: Text }
+
+// Starts the game for `scene` to type into. It then has to end well, with nothing more to print.
+fn play_game(arguments: Str, scene: fn(RunningGame)) {
+  process = start_command(arguments)
+  opening = printed_after(process, "{words.welcome}\n\n{words.help}\n\n")
+  scene(RunningGame { process, opening })
+
+  printed = process.stdout()
+  process.close_input()
+  expect process.wait_for_exit(1s) == 0 and process.stderr() == "" and process.stdout() == printed
 }
 
-// The stray lines have to add just `added` to the output, and leave all the rest as it would be.
-fn expect_only_adds(before: Str, stray: Str, after: Str, added: Str) {
-  head = transcript(before)
-  tail = transcript(before + after)[head.size..]
-  expect transcript("{before}{stray}{after}") == "{head}{added}{tail}"
+// Waits for more output, and returns it without the blank line that has to end it.
+fn printed_after(process: HostProcess, earlier: Str) -> Text {
+  expect becomes_true(1s, () => process.stdout().size > earlier.size)
+  printed = process.stdout()
+  expect printed.starts_with(earlier) and printed.ends_with("\n\n")
+  printed[earlier.size..printed.size - 2]
 }
+
+// Types a line, and returns the whole reply.
+fn RunningGame.shows(self, line: Str) -> Text {
+  earlier = @process.stdout()
+  @process.type_text("{line}\n")
+  printed_after(@process, earlier)
+}
+
+// The same, less any drawing and blank lines.
+fn RunningGame.says(self, line: Str) -> Text { without_drawings(@shows(line)) }
 
 // `shown` is all that's printed after the welcome and the help.
 fn expect_played(file: Str, first_lake: Str, input: Str, shown: Str) {
@@ -80,8 +100,72 @@ const marsh =
 const marsh_in_12 =
   "bs s e bs s bw w n bn n e s w bw n bw e s w s e s bs n e s w bs n w s bs w s bs e n bw s w s be"
 
-const after_r = "To begin this lake again, type the whole word: restart\n\n"
-const after_q = "To stop playing, type the whole word: quit\n\n"
+const creek_solution = "be e bs s bw"
+
+fn creek_start(breaths: Int) -> Text {
+  """
+    Lake 1 of 12: Horseshoe Creek
+    Breathe east with be, then slide along your new ice with e.
+    Breaths left: {breaths} of {breaths}. Water left: 9.
+    """
+}
+
+fn creek_after_be_e(breaths: Int) -> Text {
+  """
+    The dragon breathes east and freezes 3 squares.
+    The dragon slides 3 squares east and flumps into the snowy bank.
+    Breaths left: {breaths - 1} of {breaths}. Water left: 6.
+    """
+}
+
+const creek_won = """
+  The dragon breathes east and freezes 3 squares.
+  The dragon slides 3 squares east and flumps into the snowy bank.
+  The dragon breathes south and freezes 3 squares.
+  The dragon slides 3 squares south and flumps into the snowy bank.
+  The dragon breathes west and freezes 3 squares.
+  Breaths left: 0 of 3. Water left: 0.
+  Horseshoe Creek is glazed from bank to bank! Type next for another lake.
+  """
+
+fn crossing_start(breaths: Int) -> Text {
+  """
+    Lake 2 of 12: The Crossing
+    Open water stops a slide. Don't freeze your brake until you've used it.
+    Breaths left: {breaths} of {breaths}. Water left: 9.
+    """
+}
+
+// The list of the twelve, with each of `changed` in place of the line that has its number.
+fn list_of_twelve(changed: [Str]) -> Text {
+  list = """
+       1  Horseshoe Creek   3 breaths
+       2  The Crossing      4 breaths
+       3  Two Stones        5 breaths
+       4  Otter Pool        5 breaths
+       5  Willow Pond       6 breaths
+       6  Heron's Rest      7 breaths
+       7  Moon Mirror       8 breaths
+       8  The Holt          9 breaths
+       9  Troll's Teeth    10 breaths
+      10  Castle Moat      11 breaths
+      11  Longwater        12 breaths
+      12  Dawn Mere        12 breaths
+    """
+
+  var lines = list.lines()
+  for line in changed {
+    number = line[1..4].trim().to_int() else panic("a line of the list has a number")
+    lines[number - 1] = line
+  }
+
+  lines.join("\n")
+}
+
+const after_r = "To begin this lake again, type the whole word: restart"
+const after_q = "To stop playing, type the whole word: quit"
+const nothing_to_undo = "There's no move to take back."
+const unknown_word = "The dragon tilts its head. Type help to see the words that it knows."
 
 // ---- Arguments, input and output ----
 
@@ -170,31 +254,63 @@ test "every lake is won by typing its solution, and not a move sooner" with scen
   })
 }
 
+test "help gives the rules and every command" with scenarios {
+  with_game(() => play_game("", game => {
+    expect game.shows("help") == """
+      A breath freezes the water in the three squares ahead, but can't reach past a
+      bank or a rock. On ice the dragon can't stop: it slides until it meets a bank,
+      a rock or open water. Slides are free.
+
+        D dragon   ~ water   . ice   o otter hole   ^ rock   # bank
+
+        bn be bs bw   breathe north (up), east, south or west
+        n e s w       slide that way; several moves fit on a line, as in: be e bs
+        undo [N]      take back the last move, or the last N
+        restart       begin this lake again
+        breaths N     begin this lake again with N breaths
+        hint          ask an otter for the next breath, or where you went wrong
+        next          go on to the next lake that isn't glazed
+        lakes         list the lakes; lake N goes to one
+        look, help, quit
+      """
+  }))
+}
+
 test "h, u, ? and exit stand for their commands" with scenarios {
-  with_game(() => {
-    short = transcript("h\nbeast e\nu\n?\nRESTART\nu\nexit\nlook\n")
-    expect short == transcript("hint\nbe e\nundo\nhelp\nrestart\nundo\nquit\n")
-    expect short.ends_with("There's no move to take back.\n\n{words.goodbye}\n\n")
-  })
+  with_game(() => play_game("", short => play_game("", long => {
+    expect short.shows("h") == long.shows("hint")
+    expect short.shows("beast e") == long.shows("be e")
+    expect short.shows("u") == long.shows("undo")
+    expect short.shows("?") == long.shows("help")
+    expect short.shows("RESTART") == long.shows("restart")
+    expect short.shows("u") == nothing_to_undo and long.shows("undo") == nothing_to_undo
+    expect short.shows("exit\nlook") == words.goodbye and long.shows("quit") == words.goodbye
+  })))
 }
 
 test "play goes on after a stray r or q, as if it hadn't been typed" with scenarios {
-  with_game(() => {
-    expect_only_adds("be e bs\n", "r\n", "undo\n", after_r)
-    expect_only_adds("be e bs s bw\nnext\n", "q\n", "lakes\n", after_q)
-    expect_only_adds("lake 2\nbe e\n", "  R  \n\tQ\n", "look\n", after_r + after_q)
-    expect_only_adds("be e bs s bw\n", "r\nq\n", "look\nquit\nlook\n", after_r + after_q)
-  })
+  lines = ["be e bs", "undo", "bs s bw", "look", "next", "lakes", "lake 2", "be e", "look", "quit"]
+  with_game(() => play_game("", clumsy => play_game("", careful => {
+    for line in lines {
+      expect clumsy.shows("r") == after_r and clumsy.shows("  R  ") == after_r
+      expect clumsy.shows("q") == after_q and clumsy.shows("\tQ") == after_q
+      expect clumsy.shows(line) == careful.shows(line)
+    }
+  })))
 }
 
 test "no line of one character ends the game or loses more than one move" with scenarios {
   keys = List.filled_by(128, code => Char(u8(code))) + "éｒｑ\u{a0}\u{feff}🐉".char_list()
   with_game(() => {
     for key in keys {
-      // Whatever the key does, two of the three moves are still there, and lake 1 is glazed.
-      output = transcript("be e bs s bw\nnext\nbe e bn\n{key}\nundo 2\nlakes\n")
-      expect output.contains("Took back 2 moves.")
-      expect output.contains("Horseshoe Creek   3 breaths  glazed\n>  2  The Crossing")
+      play_game("", game => {
+        _ = game.shows("{creek_solution}\nnext\nbe e bn\n{key}")
+
+        // Whatever the key did, two of the three moves are still there, and lake 1 is glazed.
+        expect game.says("undo 2").starts_with("Took back 2 moves.")
+        expect game.says("lakes")
+          .contains("Horseshoe Creek   3 breaths  glazed\n>  2  The Crossing")
+      })
     }
   })
 }
@@ -202,161 +318,59 @@ test "no line of one character ends the game or loses more than one move" with s
 // ---- Setting the breaths ----
 
 test "the status, a restart and the list go by the breaths that were set" with scenarios {
-  input = "be e\nbreaths 5\nundo\nbe\nrestart\nlakes\nhelp\n"
-  said = """
-    Lake 1 of 12: Horseshoe Creek
-    Breathe east with be, then slide along your new ice with e.
-    Breaths left: 3 of 3. Water left: 9.
-    The dragon breathes east and freezes 3 squares.
-    The dragon slides 3 squares east and flumps into the snowy bank.
-    Breaths left: 2 of 3. Water left: 6.
-    Lake 1 of 12: Horseshoe Creek
-    Breathe east with be, then slide along your new ice with e.
-    Breaths left: 5 of 5. Water left: 9.
-    There's no move to take back.
-    The dragon breathes east and freezes 3 squares.
-    Breaths left: 4 of 5. Water left: 6.
-    Lake 1 of 12: Horseshoe Creek
-    Breathe east with be, then slide along your new ice with e.
-    Breaths left: 5 of 5. Water left: 9.
-    >  1  Horseshoe Creek   5 breaths
-       2  The Crossing      4 breaths
-       3  Two Stones        5 breaths
-       4  Otter Pool        5 breaths
-       5  Willow Pond       6 breaths
-       6  Heron's Rest      7 breaths
-       7  Moon Mirror       8 breaths
-       8  The Holt          9 breaths
-       9  Troll's Teeth    10 breaths
-      10  Castle Moat      11 breaths
-      11  Longwater        12 breaths
-      12  Dawn Mere        12 breaths
-    A breath freezes the water in the three squares ahead, but can't reach past a
-    bank or a rock. On ice the dragon can't stop: it slides until it meets a bank,
-    a rock or open water. Slides are free.
-      D dragon   ~ water   . ice   o otter hole   ^ rock   # bank
-      bn be bs bw   breathe north (up), east, south or west
-      n e s w       slide that way; several moves fit on a line, as in: be e bs
-      undo [N]      take back the last move, or the last N
-      restart       begin this lake again
-      breaths N     begin this lake again with N breaths
-      hint          ask an otter for the next breath, or where you went wrong
-      next          go on to the next lake that isn't glazed
-      lakes         list the lakes; lake N goes to one
-      look, help, quit
-    """
-
-  with_game(() => expect_said("", input, said))
+  with_game(() => play_game("", game => {
+    expect without_drawings(game.opening) == creek_start(3)
+    expect game.says("be e") == creek_after_be_e(3)
+    expect game.says("breaths 5") == creek_start(5)
+    expect game.says("undo") == nothing_to_undo
+    expect game.says("be")
+      == "The dragon breathes east and freezes 3 squares.\nBreaths left: 4 of 5. Water left: 6."
+    expect game.says("restart") == creek_start(5)
+    expect game.says("lakes") == list_of_twelve([">  1  Horseshoe Creek   5 breaths"])
+  }))
 }
 
 test "a lake keeps its breaths while another is played" with scenarios {
-  input = "  BREATHS   99 \nlake 1\nbe e bs s bw\nnext\nlakes\n"
-  said = """
-    Lake 2 of 12: The Crossing
-    Open water stops a slide. Don't freeze your brake until you've used it.
-    Breaths left: 4 of 4. Water left: 9.
-    Lake 2 of 12: The Crossing
-    Open water stops a slide. Don't freeze your brake until you've used it.
-    Breaths left: 99 of 99. Water left: 9.
-    Lake 1 of 12: Horseshoe Creek
-    Breathe east with be, then slide along your new ice with e.
-    Breaths left: 3 of 3. Water left: 9.
-    The dragon breathes east and freezes 3 squares.
-    The dragon slides 3 squares east and flumps into the snowy bank.
-    The dragon breathes south and freezes 3 squares.
-    The dragon slides 3 squares south and flumps into the snowy bank.
-    The dragon breathes west and freezes 3 squares.
-    Breaths left: 0 of 3. Water left: 0.
-    Horseshoe Creek is glazed from bank to bank! Type next for another lake.
-    Lake 2 of 12: The Crossing
-    Open water stops a slide. Don't freeze your brake until you've used it.
-    Breaths left: 99 of 99. Water left: 9.
-       1  Horseshoe Creek   3 breaths  glazed
-    >  2  The Crossing     99 breaths
-       3  Two Stones        5 breaths
-       4  Otter Pool        5 breaths
-       5  Willow Pond       6 breaths
-       6  Heron's Rest      7 breaths
-       7  Moon Mirror       8 breaths
-       8  The Holt          9 breaths
-       9  Troll's Teeth    10 breaths
-      10  Castle Moat      11 breaths
-      11  Longwater        12 breaths
-      12  Dawn Mere        12 breaths
-    """
-
-  with_game(() => expect_said("2", input, said))
+  with_game(() => play_game("2", game => {
+    expect without_drawings(game.opening) == crossing_start(4)
+    expect game.says("  BREATHS   99 ") == crossing_start(99)
+    expect game.says("lake 1") == creek_start(3)
+    expect game.says(creek_solution) == creek_won
+    expect game.says("next") == crossing_start(99)
+    expect game.says("lakes") == list_of_twelve([
+      "   1  Horseshoe Creek   3 breaths  glazed",
+      ">  2  The Crossing     99 breaths",
+    ])
+  }))
 }
 
 test "a glazed lake stays glazed, and its breaths can be set again or put back" with scenarios {
-  input = "be e bs s bw\nbreaths 04\nlakes\nbe e\nbreaths 4\nundo\nbreaths 3\n"
-  said = """
-    Lake 1 of 12: Horseshoe Creek
-    Breathe east with be, then slide along your new ice with e.
-    Breaths left: 3 of 3. Water left: 9.
-    The dragon breathes east and freezes 3 squares.
-    The dragon slides 3 squares east and flumps into the snowy bank.
-    The dragon breathes south and freezes 3 squares.
-    The dragon slides 3 squares south and flumps into the snowy bank.
-    The dragon breathes west and freezes 3 squares.
-    Breaths left: 0 of 3. Water left: 0.
-    Horseshoe Creek is glazed from bank to bank! Type next for another lake.
-    Lake 1 of 12: Horseshoe Creek
-    Breathe east with be, then slide along your new ice with e.
-    Breaths left: 4 of 4. Water left: 9.
-    >  1  Horseshoe Creek   4 breaths  glazed
-       2  The Crossing      4 breaths
-       3  Two Stones        5 breaths
-       4  Otter Pool        5 breaths
-       5  Willow Pond       6 breaths
-       6  Heron's Rest      7 breaths
-       7  Moon Mirror       8 breaths
-       8  The Holt          9 breaths
-       9  Troll's Teeth    10 breaths
-      10  Castle Moat      11 breaths
-      11  Longwater        12 breaths
-      12  Dawn Mere        12 breaths
-    The dragon breathes east and freezes 3 squares.
-    The dragon slides 3 squares east and flumps into the snowy bank.
-    Breaths left: 3 of 4. Water left: 6.
-    Lake 1 of 12: Horseshoe Creek
-    Breathe east with be, then slide along your new ice with e.
-    Breaths left: 4 of 4. Water left: 9.
-    There's no move to take back.
-    Lake 1 of 12: Horseshoe Creek
-    Breathe east with be, then slide along your new ice with e.
-    Breaths left: 3 of 3. Water left: 9.
-    """
-
-  with_game(() => expect_said("", input, said))
+  with_game(() => play_game("", game => {
+    expect game.says(creek_solution) == creek_won
+    expect game.says("breaths 04") == creek_start(4)
+    expect game.says("lakes") == list_of_twelve([">  1  Horseshoe Creek   4 breaths  glazed"])
+    expect game.says("be e") == creek_after_be_e(4)
+    expect game.says("breaths 4") == creek_start(4)
+    expect game.says("undo") == nothing_to_undo
+    expect game.says("breaths 3") == creek_start(3)
+  }))
 }
 
 test "a mistyped breaths line changes nothing, and breath s still breathes" with scenarios {
-  input = "be e\nbreaths\nbreaths 0\nbreaths 100\nbreaths +5\nbreaths south\n"
-    + "breaths 99999999999999999999\nbreaths 5 be\nbs breaths 5\nbreath 5\nbreath s\nundo 3\n"
-  said = """
-    Lake 1 of 12: Horseshoe Creek
-    Breathe east with be, then slide along your new ice with e.
-    Breaths left: 3 of 3. Water left: 9.
-    The dragon breathes east and freezes 3 squares.
-    The dragon slides 3 squares east and flumps into the snowy bank.
-    Breaths left: 2 of 3. Water left: 6.
-    How many breaths? Type breaths and a number from 1 to 99, as in: breaths 20
-    How many breaths? Type breaths and a number from 1 to 99, as in: breaths 20
-    How many breaths? Type breaths and a number from 1 to 99, as in: breaths 20
-    How many breaths? Type breaths and a number from 1 to 99, as in: breaths 20
-    How many breaths? Type breaths and a number from 1 to 99, as in: breaths 20
-    How many breaths? Type breaths and a number from 1 to 99, as in: breaths 20
-    The dragon tilts its head. Type help to see the words that it knows.
-    The dragon tilts its head. Type help to see the words that it knows.
-    Which way? Add north, east, south or west.
-    The dragon breathes south and freezes 3 squares.
-    Breaths left: 1 of 3. Water left: 3.
-    Took back 3 moves.
-    Breaths left: 3 of 3. Water left: 9.
-    """
+  with_game(() => play_game("", game => {
+    expect game.says("be e") == creek_after_be_e(3)
+    for word in ["", "0", "100", "+5", "south", "99999999999999999999"] {
+      expect game.says("breaths {word}".trim())
+        == "How many breaths? Type breaths and a number from 1 to 99, as in: breaths 20"
+    }
 
-  with_game(() => expect_said("", input, said))
+    expect game.says("breaths 5 be") == unknown_word
+    expect game.says("bs breaths 5") == unknown_word
+    expect game.says("breath 5") == "Which way? Add north, east, south or west."
+    expect game.says("breath s")
+      == "The dragon breathes south and freezes 3 squares.\nBreaths left: 1 of 3. Water left: 3."
+    expect game.says("undo 3") == "Took back 3 moves.\nBreaths left: 3 of 3. Water left: 9."
+  }))
 }
 
 // ---- Playing a file's lakes ----
