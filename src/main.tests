@@ -25,6 +25,12 @@ fn play_game(arguments: Str, scene: fn(RunningGame)) {
   expect process.wait_for_exit(1s) == 0 and process.stderr() == "" and process.stdout() == printed
 }
 
+// The same, on the lakes in `file`.
+fn play_file(file: Str, first_lake: Str = "", scene: fn(RunningGame)) {
+  write_file("mine.txt", file)
+  play_game("--lakes mine.txt {first_lake}", scene)
+}
+
 // Waits for more output, and returns it without the blank line that has to end it.
 fn printed_after(process: HostProcess, earlier: Str) -> Text {
   expect becomes_true(1s, () => process.stdout().size > earlier.size)
@@ -43,28 +49,6 @@ fn RunningGame.shows(self, line: Str) -> Text {
 // The same, less any drawing and blank lines.
 fn RunningGame.says(self, line: Str) -> Text { without_drawings(@shows(line)) }
 
-// `shown` is all that's printed after the welcome and the help.
-fn expect_played(file: Str, first_lake: Str, input: Str, shown: Str) {
-  write_file("mine.txt", file)
-  result = run_command("--lakes mine.txt {first_lake}".trim(), input: input)
-  expect result == CommandResult { stdout: "{words.welcome}\n\n{words.help}\n\n{shown}\n\n" }
-}
-
-// `said` is all that's printed after the welcome and the help, less the drawings and blank lines.
-fn expect_said(arguments: Str, input: Str, said: Str) {
-  result = run_command(arguments, input: input)
-  expect result.exit_code == 0 and result.stderr == ""
-  expect without_drawings(result.stdout.trim_prefix("{words.welcome}\n\n{words.help}")) == said
-}
-
-// The replies to `input`, when it follows the line `first` on the lakes in mine.txt.
-fn said_after(first: Str, input: Str) -> Text {
-  head = run_command("--lakes mine.txt", input: first).stdout
-  result = run_command("--lakes mine.txt", input: "{first}\n{input}")
-  expect result.exit_code == 0 and result.stderr == ""
-  without_drawings(result.stdout.trim_prefix(head))
-}
-
 fn without_drawings(output: Str) -> Text {
   output.lines().filter(line => not line.is_empty() and not line.starts_with("  #")).join("\n")
 }
@@ -78,6 +62,32 @@ fn expect_refused(file: [u8], message: Str, arguments: Str = "--lakes mine.txt")
 // ---- Sample lakes and replies ----
 
 const mill_pond = "lake: Mill Pond\nintro: Mind the corner.\nbreaths: 3\nD ~ ~ ~\n# # # ~\n"
+
+// What the player is told of "be e bs", which wins it.
+const mill_pond_story = """
+  The dragon breathes east and freezes 3 squares.
+  The dragon slides 3 squares east and flumps into the snowy bank.
+  The dragon breathes south and freezes 1 square.
+  """
+
+const puddle = "lake: Puddle\nD~\n"
+
+const otter_slide_from_windows =
+  "\r\n  lake:  Otter Slide \r\nbreaths:\t2\r\nintro: Note: some ice is made.\r\n\r\n"
+    + "  # # # # # # #\r\n  # D . . o ~ #\r\n  # # # ~ ^ # #\r\n  # # # # # # #\r\n  # # # # # # #"
+
+// Thirteen lakes, with no intros and no breaths stated.
+fn twelve_and_tee() -> Text {
+  var file = ""
+  for puzzle in puzzles.all {
+    rows = puzzle.start.lake.rows.size
+    drawing = picture.draw(puzzle.start.lake, puzzle.start.dragon).replace(" ", "")
+    inside = drawing.lines()[1..=rows].map(row => row[1..row.size - 1]).join("\n")
+    file.add("lake: {puzzle.name}\n{inside}\n\n")
+  }
+
+  "{file}lake: Tee\n###~###\nD~~~~~~\n###~###\n"
+}
 
 const delta = """
   lake: Delta
@@ -162,6 +172,24 @@ fn list_of_twelve(changed: [Str]) -> Text {
   lines.join("\n")
 }
 
+// A reply that shows a lake, whose rows are given without their border of bank.
+fn with_lake(message: Str, rows: [Str], status: Str) -> Text {
+  border = "  {"# ".repeat(rows[0].words().count() + 1)}#"
+  "{message}\n\n{border}\n{rows.map(row => "  # {row} #\n").join("")}{border}\n\n{status}"
+}
+
+const morning = """
+  The sun comes up, and every lake in the valley shines like glass. The otters
+  are already sliding. The dragon, very proud and a little bruised, falls asleep.
+  """
+
+const go_on = "Type next for another lake."
+
+const out_of_breath =
+  "The dragon is out of breath, with water still open. Type undo, restart or hint."
+
+const try_moves = "An otter whispers that it can still be done. Try:"
+const try_undo = "An otter shakes its head: it can't be done from here. Try: undo"
 const after_r = "To begin this lake again, type the whole word: restart"
 const after_q = "To stop playing, type the whole word: quit"
 const nothing_to_undo = "There's no move to take back."
@@ -375,378 +403,257 @@ test "a mistyped breaths line changes nothing, and breath s still breathes" with
 
 // ---- Playing a file's lakes ----
 
-test "a file's lakes are played in place of the twelve, through to morning" with scenarios {
-  file = "{mill_pond}\nlake: Puddle\nD~\n"
-  shown = """
-    Lake 1 of 2: Mill Pond
-    Mind the corner.
+test "a file's lakes are played in place of the twelve" with scenarios {
+  with_game(() => play_file("{mill_pond}\n{puddle}", game => {
+    expect game.opening == """
+      Lake 1 of 2: Mill Pond
+      Mind the corner.
 
-      # # # # # #
-      # D ~ ~ ~ #
-      # # # # ~ #
-      # # # # # #
+        # # # # # #
+        # D ~ ~ ~ #
+        # # # # ~ #
+        # # # # # #
 
-    Breaths left: 3 of 3. Water left: 4.
+      Breaths left: 3 of 3. Water left: 4.
+      """
 
-    >  1  Mill Pond         3 breaths
-       2  Puddle            1 breath
+    expect game.shows("lakes")
+      == ">  1  Mill Pond         3 breaths\n   2  Puddle            1 breath"
+    expect game.shows("lake 3") == "The lakes are numbered from 1 to 2."
+  }))
+}
 
-    The dragon breathes east and freezes 3 squares.
-    The dragon slides 3 squares east and flumps into the snowy bank.
-    The dragon breathes south and freezes 1 square.
+test "morning comes when the last of a file's lakes is won" with scenarios {
+  with_game(() => play_file("{mill_pond}\n{puddle}", game => {
+    expect game.shows("be e bs") == with_lake(
+      mill_pond_story,
+      [". . . D", "# # # ."],
+      "Breaths left: 1 of 3. Water left: 0.\nMill Pond is glazed from bank to bank! {go_on}",
+    )
 
-      # # # # # #
-      # . . . D #
-      # # # # . #
-      # # # # # #
+    expect game.shows("next")
+      == with_lake("Lake 2 of 2: Puddle", ["D ~"], "Breaths left: 1 of 1. Water left: 1.")
+    expect game.shows("be") == with_lake(
+      "The dragon breathes east and freezes 1 square.",
+      ["D ."],
+      "Breaths left: 0 of 1. Water left: 0.\nPuddle is glazed from bank to bank!\n\n{morning}",
+    )
 
-    Breaths left: 1 of 3. Water left: 0.
-    Mill Pond is glazed from bank to bank! Type next for another lake.
-
-    Lake 2 of 2: Puddle
-
-      # # # #
-      # D ~ #
-      # # # #
-
-    Breaths left: 1 of 1. Water left: 1.
-
-    The dragon breathes east and freezes 1 square.
-
-      # # # #
-      # D . #
-      # # # #
-
-    Breaths left: 0 of 1. Water left: 0.
-    Puddle is glazed from bank to bank!
-
-    The sun comes up, and every lake in the valley shines like glass. The otters
-    are already sliding. The dragon, very proud and a little bruised, falls asleep.
-
-       1  Mill Pond         3 breaths  glazed
-    >  2  Puddle            1 breath   glazed
-
-    The lakes are numbered from 1 to 2.
-    """
-
-  with_game(() => expect_played(file, "", "lakes\nbe e bs\nnext\nbe\nlakes\nlake 3\n", shown))
+    expect game.shows("lakes")
+      == "   1  Mill Pond         3 breaths  glazed\n>  2  Puddle            1 breath   glazed"
+  }))
 }
 
 test "a lake copied from the game on Windows has hints, undo and restart" with scenarios {
-  file = "\r\n  lake:  Otter Slide \r\nbreaths:\t2\r\nintro: Note: some ice is made.\r\n\r\n"
-    + "  # # # # # # #\r\n  # D . . o ~ #\r\n  # # # ~ ^ # #\r\n  # # "
-    + "# # # # #\r\n  # # # # # # #"
-  shown = """
-    Lake 1 of 1: Otter Slide
-    Note: some ice is made.
+  heading = "Lake 1 of 1: Otter Slide\nNote: some ice is made."
+  rows = ["D . . o ~", "# # ~ ^ #"]
+  status = "Breaths left: 2 of 2. Water left: 2."
+  with_game(() => play_file(otter_slide_from_windows, game => {
+    expect game.opening == with_lake(heading, rows, status)
+    expect game.shows("e be") == with_lake(
+      """
+        The dragon slides 2 squares east and stops nose to nose with an otter.
+        The dragon breathes east and freezes 1 square.
+        """,
+      [". . D o .", "# # ~ ^ #"],
+      "Breaths left: 1 of 2. Water left: 1.",
+    )
 
-      # # # # # # #
-      # D . . o ~ #
-      # # # ~ ^ # #
-      # # # # # # #
+    expect game.shows("hint") == "{try_moves} bs"
+    expect game.shows("undo 2") == with_lake("Took back 2 moves.", rows, status)
+    expect game.shows("restart") == game.opening
+  }))
+}
 
-    Breaths left: 2 of 2. Water left: 2.
-
-    The dragon slides 2 squares east and stops nose to nose with an otter.
-    The dragon breathes east and freezes 1 square.
-
-      # # # # # # #
-      # . . D o . #
-      # # # ~ ^ # #
-      # # # # # # #
-
-    Breaths left: 1 of 2. Water left: 1.
-
-    An otter whispers that it can still be done. Try: bs
-
-    Took back 2 moves.
-
-      # # # # # # #
-      # D . . o ~ #
-      # # # ~ ^ # #
-      # # # # # # #
-
-    Breaths left: 2 of 2. Water left: 2.
-
-    Lake 1 of 1: Otter Slide
-    Note: some ice is made.
-
-      # # # # # # #
-      # D . . o ~ #
-      # # # ~ ^ # #
-      # # # # # # #
-
-    Breaths left: 2 of 2. Water left: 2.
-
-    This is the only lake that's left to glaze.
-
-    The dragon slides 2 squares east and stops nose to nose with an otter.
-    The dragon breathes south and freezes 1 square.
-    The dragon breathes east and freezes 1 square.
-
-      # # # # # # #
-      # . . D o . #
-      # # # . ^ # #
-      # # # # # # #
-
-    Breaths left: 0 of 2. Water left: 0.
-    Otter Slide is glazed from bank to bank!
-
-    The sun comes up, and every lake in the valley shines like glass. The otters
-    are already sliding. The dragon, very proud and a little bruised, falls asleep.
-    """
-
-  with_game(() => expect_played(file, "", "e be\nhint\nundo 2\nrestart\nnext\ne bs be\n", shown))
+test "a file's only lake has none after it, and winning it brings morning" with scenarios {
+  with_game(() => play_file(otter_slide_from_windows, game => {
+    expect game.shows("next") == "This is the only lake that's left to glaze."
+    expect game.shows("e bs be") == with_lake(
+      """
+        The dragon slides 2 squares east and stops nose to nose with an otter.
+        The dragon breathes south and freezes 1 square.
+        The dragon breathes east and freezes 1 square.
+        """,
+      [". . D o .", "# # . ^ #"],
+      "Breaths left: 0 of 2. Water left: 0.\nOtter Slide is glazed from bank to bank!\n\n{morning}",
+    )
+  }))
 }
 
 test "a file may have more than twelve lakes, each given its fewest breaths" with scenarios {
-  var file = ""
-  for puzzle in puzzles.all {
-    rows = puzzle.start.lake.rows.size
-    drawing = picture.draw(puzzle.start.lake, puzzle.start.dragon).replace(" ", "")
-    inside = drawing.lines()[1..=rows].map(row => row[1..row.size - 1]).join("\n")
-    file.add("lake: {puzzle.name}\n{inside}\n\n")
-  }
+  with_game(() => play_file(twelve_and_tee(), "13", game => {
+    expect game.opening == with_lake(
+      "Lake 13 of 13: Tee",
+      ["# # # ~ # # #", "D ~ ~ ~ ~ ~ ~", "# # # ~ # # #"],
+      "Breaths left: 4 of 4. Water left: 8.",
+    )
 
-  file.add("lake: Tee\n###~###\nD~~~~~~\n###~###\n")
-  shown = """
-    Lake 13 of 13: Tee
+    expect game.shows("lakes") == "{list_of_twelve([])}\n> 13  Tee               4 breaths"
+  }))
+}
 
-      # # # # # # # # #
-      # # # # ~ # # # #
-      # D ~ ~ ~ ~ ~ ~ #
-      # # # # ~ # # # #
-      # # # # # # # # #
+test "a thirteenth lake has hints, and after a win next comes round to the first" with scenarios {
+  water = "# # # ~ # # #"
+  ice = "# # # . # # #"
+  halfway = "Breaths left: 2 of 4. Water left: 2."
+  with_game(() => play_file(twelve_and_tee(), "13", game => {
+    expect game.shows("be e be e") == with_lake(
+      """
+        The dragon breathes east and freezes 3 squares.
+        The dragon slides 3 squares east and teeters at the water's edge.
+        The dragon breathes east and freezes 3 squares.
+        The dragon slides 3 squares east and flumps into the snowy bank.
+        """,
+      [water, ". . . . . . D", water],
+      halfway,
+    )
 
-    Breaths left: 4 of 4. Water left: 8.
+    expect game.shows("hint") == "{try_undo} 1"
+    expect game.shows("undo")
+      == with_lake("Took back 1 move.", [water, ". . . D . . .", water], halfway)
+    expect game.shows("bn bs") == with_lake(
+      """
+        The dragon breathes north and freezes 1 square.
+        The dragon breathes south and freezes 1 square.
+        """,
+      [ice, ". . . D . . .", ice],
+      "Breaths left: 0 of 4. Water left: 0.\nTee is glazed from bank to bank! {go_on}",
+    )
 
-       1  Horseshoe Creek   3 breaths
-       2  The Crossing      4 breaths
-       3  Two Stones        5 breaths
-       4  Otter Pool        5 breaths
-       5  Willow Pond       6 breaths
-       6  Heron's Rest      7 breaths
-       7  Moon Mirror       8 breaths
-       8  The Holt          9 breaths
-       9  Troll's Teeth    10 breaths
-      10  Castle Moat      11 breaths
-      11  Longwater        12 breaths
-      12  Dawn Mere        12 breaths
-    > 13  Tee               4 breaths
-
-    The dragon breathes east and freezes 3 squares.
-    The dragon slides 3 squares east and teeters at the water's edge.
-    The dragon breathes east and freezes 3 squares.
-    The dragon slides 3 squares east and flumps into the snowy bank.
-
-      # # # # # # # # #
-      # # # # ~ # # # #
-      # . . . . . . D #
-      # # # # ~ # # # #
-      # # # # # # # # #
-
-    Breaths left: 2 of 4. Water left: 2.
-
-    An otter shakes its head: it can't be done from here. Try: undo 1
-
-    Took back 1 move.
-
-      # # # # # # # # #
-      # # # # ~ # # # #
-      # . . . D . . . #
-      # # # # ~ # # # #
-      # # # # # # # # #
-
-    Breaths left: 2 of 4. Water left: 2.
-
-    The dragon breathes north and freezes 1 square.
-    The dragon breathes south and freezes 1 square.
-
-      # # # # # # # # #
-      # # # # . # # # #
-      # . . . D . . . #
-      # # # # . # # # #
-      # # # # # # # # #
-
-    Breaths left: 0 of 4. Water left: 0.
-    Tee is glazed from bank to bank! Type next for another lake.
-
-    Lake 1 of 13: Horseshoe Creek
-
-      # # # # # #
-      # D ~ ~ ~ #
-      # # # # ~ #
-      # # # # ~ #
-      # ~ ~ ~ ~ #
-      # # # # # #
-
-    Breaths left: 3 of 3. Water left: 9.
-    """
-
-  with_game(() => expect_played(file, "13", "lakes\nbe e be e\nhint\nundo\nbn bs\nnext\n", shown))
+    expect game.shows("next") == with_lake(
+      "Lake 1 of 13: Horseshoe Creek",
+      ["D ~ ~ ~", "# # # ~", "# # # ~", "~ ~ ~ ~"],
+      "Breaths left: 3 of 3. Water left: 9.",
+    )
+  }))
 }
 
 test "files that each begin with a byte order mark can be joined" with scenarios {
   file = "\u{feff}{mill_pond}\u{feff}lake: Puddle\r\nD~\r\n\u{feff}\r\n  lake: Ditch\r\nD~~\r\n"
-  said = """
-    Lake 2 of 3: Puddle
-    Breaths left: 1 of 1. Water left: 1.
-       1  Mill Pond         3 breaths
-    >  2  Puddle            1 breath
-       3  Ditch             1 breath
-    The dragon breathes east and freezes 1 square.
-    Breaths left: 0 of 1. Water left: 0.
-    Puddle is glazed from bank to bank! Type next for another lake.
-    """
+  with_game(() => play_file(file, "2", game => {
+    expect without_drawings(game.opening)
+      == "Lake 2 of 3: Puddle\nBreaths left: 1 of 1. Water left: 1."
+    expect game.says("lakes") == """
+         1  Mill Pond         3 breaths
+      >  2  Puddle            1 breath
+         3  Ditch             1 breath
+      """
 
-  with_game(() => {
-    write_file("mine.txt", file)
-    expect_said("--lakes mine.txt 2", "lakes\nbe\n", said)
-  })
+    expect game.says("be") == """
+      The dragon breathes east and freezes 1 square.
+      Breaths left: 0 of 1. Water left: 0.
+      Puddle is glazed from bank to bank! {go_on}
+      """
+  }))
 }
 
 test "a file's lakes can be given fewer breaths, and a win with them counts" with scenarios {
-  file = "lake: Mill Pond\nintro: Mind the corner.\nbreaths: 20\nD ~ ~ ~\n# # # ~\n\n"
-    + "lake: Puddle\nbreaths: 9\nD~\n"
-  input = "breaths 2\nhint\nbe e bs\nnext\nbreaths 1\nbe\nlakes\n"
-  said = """
-    Lake 1 of 2: Mill Pond
-    Mind the corner.
-    Breaths left: 20 of 20. Water left: 4.
-    Lake 1 of 2: Mill Pond
-    Mind the corner.
-    Breaths left: 2 of 2. Water left: 4.
-    An otter whispers that it can still be done. Try: be
-    The dragon breathes east and freezes 3 squares.
-    The dragon slides 3 squares east and flumps into the snowy bank.
-    The dragon breathes south and freezes 1 square.
-    Breaths left: 0 of 2. Water left: 0.
-    Mill Pond is glazed from bank to bank! Type next for another lake.
-    Lake 2 of 2: Puddle
-    Breaths left: 9 of 9. Water left: 1.
-    Lake 2 of 2: Puddle
-    Breaths left: 1 of 1. Water left: 1.
-    The dragon breathes east and freezes 1 square.
-    Breaths left: 0 of 1. Water left: 0.
-    Puddle is glazed from bank to bank!
-    The sun comes up, and every lake in the valley shines like glass. The otters
-    are already sliding. The dragon, very proud and a little bruised, falls asleep.
-       1  Mill Pond         2 breaths  glazed
-    >  2  Puddle            1 breath   glazed
-    """
+  file = "{mill_pond.replace("breaths: 3", "breaths: 20")}\nlake: Puddle\nbreaths: 9\nD~\n"
+  heading = "Lake 1 of 2: Mill Pond\nMind the corner."
+  with_game(() => play_file(file, game => {
+    expect without_drawings(game.opening) == "{heading}\nBreaths left: 20 of 20. Water left: 4."
+    expect game.says("breaths 2") == "{heading}\nBreaths left: 2 of 2. Water left: 4."
+    expect game.says("hint") == "{try_moves} be"
+    expect game.says("be e bs") == """
+      {mill_pond_story}
+      Breaths left: 0 of 2. Water left: 0.
+      Mill Pond is glazed from bank to bank! {go_on}
+      """
 
-  with_game(() => {
-    write_file("mine.txt", file)
-    expect_said("--lakes mine.txt", input, said)
-  })
+    expect game.says("next") == "Lake 2 of 2: Puddle\nBreaths left: 9 of 9. Water left: 1."
+    expect game.says("breaths 1") == "Lake 2 of 2: Puddle\nBreaths left: 1 of 1. Water left: 1."
+    expect game.says("be") == """
+      The dragon breathes east and freezes 1 square.
+      Breaths left: 0 of 1. Water left: 0.
+      Puddle is glazed from bank to bank!
+      {morning}
+      """
+
+    expect game.says("lakes")
+      == "   1  Mill Pond         2 breaths  glazed\n>  2  Puddle            1 breath   glazed"
+  }))
 }
 
 test "a spare breath turns a dead end into a way to win" with scenarios {
-  file = "lake: Long Reach\nD..~~~\n"
-  input = "be\nhint\nbreaths 2\nbe e\nhint\nbe\nlakes\n"
-  said = """
-    Lake 1 of 1: Long Reach
-    Breaths left: 1 of 1. Water left: 3.
-    The dragon breathes east and freezes 1 square.
-    Breaths left: 0 of 1. Water left: 2.
-    The dragon is out of breath, with water still open. Type undo, restart or hint.
-    An otter shakes its head: it can't be done from here. Try: undo 1
-    Lake 1 of 1: Long Reach
-    Breaths left: 2 of 2. Water left: 3.
-    The dragon breathes east and freezes 1 square.
-    The dragon slides 3 squares east and teeters at the water's edge.
-    Breaths left: 1 of 2. Water left: 2.
-    An otter whispers that it can still be done. Try: be
-    The dragon breathes east and freezes 2 squares.
-    Breaths left: 0 of 2. Water left: 0.
-    Long Reach is glazed from bank to bank!
-    The sun comes up, and every lake in the valley shines like glass. The otters
-    are already sliding. The dragon, very proud and a little bruised, falls asleep.
-    >  1  Long Reach        2 breaths  glazed
-    """
+  heading = "Lake 1 of 1: Long Reach"
+  with_game(() => play_file("lake: Long Reach\nD..~~~\n", game => {
+    expect without_drawings(game.opening) == "{heading}\nBreaths left: 1 of 1. Water left: 3."
+    expect game.says("be") == """
+      The dragon breathes east and freezes 1 square.
+      Breaths left: 0 of 1. Water left: 2.
+      {out_of_breath}
+      """
 
-  with_game(() => {
-    write_file("mine.txt", file)
-    expect_said("--lakes mine.txt", input, said)
-  })
+    expect game.says("hint") == "{try_undo} 1"
+    expect game.says("breaths 2") == "{heading}\nBreaths left: 2 of 2. Water left: 3."
+    expect game.says("be e") == """
+      The dragon breathes east and freezes 1 square.
+      The dragon slides 3 squares east and teeters at the water's edge.
+      Breaths left: 1 of 2. Water left: 2.
+      """
+
+    expect game.says("hint") == "{try_moves} be"
+    expect game.says("be") == """
+      The dragon breathes east and freezes 2 squares.
+      Breaths left: 0 of 2. Water left: 0.
+      Long Reach is glazed from bank to bank!
+      {morning}
+      """
+
+    expect game.says("lakes") == ">  1  Long Reach        2 breaths  glazed"
+  }))
 }
 
 // ---- Lakes that are too hard to search ----
 
 test "more breaths don't take the hints away" with scenarios {
-  said = """
-    Lake 1 of 1: Delta
-    Breaths left: 17 of 17. Water left: 51.
-    An otter whispers that it can still be done. Try: bs
-    Lake 1 of 1: Delta
-    Breaths left: 99 of 99. Water left: 51.
-    An otter whispers that it can still be done. Try: bs
-    The dragon breathes south and freezes 3 squares.
-    Breaths left: 98 of 99. Water left: 48.
-    An otter whispers that it can still be done. Try: s be
-    """
-
-  with_game(() => {
-    write_file("mine.txt", delta)
-    expect_said("--lakes mine.txt", "hint\nbreaths 99\nhint\nbs\nhint\n", said)
-  })
+  with_game(() => play_file(delta, game => {
+    expect without_drawings(game.opening)
+      == "Lake 1 of 1: Delta\nBreaths left: 17 of 17. Water left: 51."
+    expect game.says("hint") == "{try_moves} bs"
+    expect game.says("breaths 99") == "Lake 1 of 1: Delta\nBreaths left: 99 of 99. Water left: 51."
+    expect game.says("hint") == "{try_moves} bs"
+    expect game.says("bs")
+      == "The dragon breathes south and freezes 3 squares.\nBreaths left: 98 of 99. Water left: 48."
+    expect game.says("hint") == "{try_moves} s be"
+  }))
 }
 
 test "a hint leads back from a dead end to a start that's too hard to search" with scenarios {
-  said = """
-    Lake 1 of 1: Delta
-    Breaths left: 17 of 17. Water left: 51.
-    Lake 1 of 1: Delta
-    Breaths left: 40 of 40. Water left: 51.
-    The dragon slides 1 square west and flumps into the snowy bank.
-    Breaths left: 40 of 40. Water left: 51.
-    An otter shakes its head: it can't be done from here. Try: undo 1
-    Took back 1 move.
-    Breaths left: 40 of 40. Water left: 51.
-    An otter whispers that it can still be done. Try: bs
-    """
-
-  with_game(() => {
-    write_file("mine.txt", delta)
-    expect_said("--lakes mine.txt", "breaths 40\nw\nhint\nundo 1\nhint\n", said)
-  })
+  status = "Breaths left: 40 of 40. Water left: 51."
+  with_game(() => play_file(delta, game => {
+    expect game.says("breaths 40") == "Lake 1 of 1: Delta\n{status}"
+    expect game.says("w")
+      == "The dragon slides 1 square west and flumps into the snowy bank.\n{status}"
+    expect game.says("hint") == "{try_undo} 1"
+    expect game.says("undo 1") == "Took back 1 move.\n{status}"
+    expect game.says("hint") == "{try_moves} bs"
+  }))
 }
 
 test "a number that I've won with is taken, though it's too hard to check" with scenarios {
-  said = """
-    Lake 1 of 1: Marsh
-    Breaths left: 12 of 12. Water left: 24.
-    >  1  Marsh            12 breaths  glazed
-    """
-
-  with_game(() => {
-    write_file("mine.txt", marsh)
-    expect said_after(marsh_in_12, "breaths 12\nlakes\n") == said
-  })
+  with_game(() => play_file(marsh, game => {
+    _ = game.says(marsh_in_12)
+    expect game.says("breaths 12") == "Lake 1 of 1: Marsh\nBreaths left: 12 of 12. Water left: 24."
+    expect game.says("lakes") == ">  1  Marsh            12 breaths  glazed"
+  }))
 }
 
 test "it's still taken after an undo, a restart and another lake" with scenarios {
-  input = "undo 3\nrestart\nnext\nlake 1\nbreaths 12\nbreaths 7\nlakes\n"
-  said = """
-    Took back 3 moves.
-    Breaths left: 88 of 99. Water left: 2.
-    Lake 1 of 2: Marsh
-    Breaths left: 99 of 99. Water left: 24.
-    Lake 2 of 2: Puddle
-    Breaths left: 1 of 1. Water left: 1.
-    Lake 1 of 2: Marsh
-    Breaths left: 99 of 99. Water left: 24.
-    Lake 1 of 2: Marsh
-    Breaths left: 12 of 12. Water left: 24.
-    Marsh can't be finished with 7 breaths, so nothing has changed.
-    >  1  Marsh            12 breaths  glazed
-       2  Puddle            1 breath
-    """
+  marsh_start = "Lake 1 of 2: Marsh\nBreaths left: 99 of 99. Water left: 24."
+  with_game(() => play_file("{marsh}{puddle}", game => {
+    _ = game.says(marsh_in_12)
+    expect game.says("undo 3") == "Took back 3 moves.\nBreaths left: 88 of 99. Water left: 2."
+    expect game.says("restart") == marsh_start
+    expect game.says("next") == "Lake 2 of 2: Puddle\nBreaths left: 1 of 1. Water left: 1."
+    expect game.says("lake 1") == marsh_start
 
-  with_game(() => {
-    write_file("mine.txt", "{marsh}lake: Puddle\nD~\n")
-    expect said_after(marsh_in_12, input) == said
-  })
+    expect game.says("breaths 12") == "Lake 1 of 2: Marsh\nBreaths left: 12 of 12. Water left: 24."
+    expect game.says("breaths 7")
+      == "Marsh can't be finished with 7 breaths, so nothing has changed."
+    expect game.says("lakes")
+      == ">  1  Marsh            12 breaths  glazed\n   2  Puddle            1 breath"
+  }))
 }
 
 // ---- Refusing a file ----
