@@ -4,7 +4,14 @@ import server/scenarios {
   CommandResult, HostProcess, becomes_true, run_command, start_command, write_file,
 }
 import ./notation
-import ./picture
+import ./replies {
+  after_q, after_r, creek_after_be_e, creek_start, creek_won, crossing_start, go_on, list_of_twelve,
+  mill_pond_story, morning, nothing_to_undo, out_of_breath, try_moves, try_undo, unknown_word,
+  with_lake,
+}
+import ./sample_files {
+  delta, marsh, marsh_in_12, mill_pond, otter_slide_from_windows, puddle, twelve_and_tee,
+}
 import ./words
 
 // ---- Running the game ----
@@ -58,142 +65,6 @@ fn expect_refused(file: [u8], message: Str, arguments: Str = "--lakes mine.txt")
   expect run_command(arguments, input: "be\n")
     == CommandResult { exit_code: 2, stderr: "glaze: {message}\n" }
 }
-
-// ---- Sample lakes and replies ----
-
-const mill_pond = "lake: Mill Pond\nintro: Mind the corner.\nbreaths: 3\nD ~ ~ ~\n# # # ~\n"
-
-// What the player is told of "be e bs", which wins it.
-const mill_pond_story = """
-  The dragon breathes east and freezes 3 squares.
-  The dragon slides 3 squares east and flumps into the snowy bank.
-  The dragon breathes south and freezes 1 square.
-  """
-
-const puddle = "lake: Puddle\nD~\n"
-
-const otter_slide_from_windows =
-  "\r\n  lake:  Otter Slide \r\nbreaths:\t2\r\nintro: Note: some ice is made.\r\n\r\n"
-    + "  # # # # # # #\r\n  # D . . o ~ #\r\n  # # # ~ ^ # #\r\n  # # # # # # #\r\n  # # # # # # #"
-
-// Thirteen lakes, with no intros and no breaths stated.
-fn twelve_and_tee() -> Text {
-  var file = ""
-  for puzzle in puzzles.all {
-    rows = puzzle.start.lake.rows.size
-    drawing = picture.draw(puzzle.start.lake, puzzle.start.dragon).replace(" ", "")
-    inside = drawing.lines()[1..=rows].map(row => row[1..row.size - 1]).join("\n")
-    file.add("lake: {puzzle.name}\n{inside}\n\n")
-  }
-
-  "{file}lake: Tee\n###~###\nD~~~~~~\n###~###\n"
-}
-
-const delta = """
-  lake: Delta
-  breaths: 17
-  .D.#~.~~~.
-  #~#o~.~~~o
-  #~#o~~~~~.
-  #~~~~~oo~.
-  ##oo~~o.~~
-  oooo~~oo~~
-  o~~~~~~~~~
-  o~ooo~oo~~
-  o~oooooo~~
-  o~oo.~~~~~
-  """
-
-const marsh =
-  "lake: Marsh\nbreaths: 99\n~o~~D~.\n~~~~~..\n..~~oo~\n..~.~.~\no.~.~~.\n~~o~ooo\n.~~.~..\n"
-
-const marsh_in_12 =
-  "bs s e bs s bw w n bn n e s w bw n bw e s w s e s bs n e s w bs n w s bs w s bs e n bw s w s be"
-
-const creek_solution = "be e bs s bw"
-
-fn creek_start(breaths: Int) -> Text {
-  """
-    Lake 1 of 12: Horseshoe Creek
-    Breathe east with be, then slide along your new ice with e.
-    Breaths left: {breaths} of {breaths}. Water left: 9.
-    """
-}
-
-fn creek_after_be_e(breaths: Int) -> Text {
-  """
-    The dragon breathes east and freezes 3 squares.
-    The dragon slides 3 squares east and flumps into the snowy bank.
-    Breaths left: {breaths - 1} of {breaths}. Water left: 6.
-    """
-}
-
-const creek_won = """
-  The dragon breathes east and freezes 3 squares.
-  The dragon slides 3 squares east and flumps into the snowy bank.
-  The dragon breathes south and freezes 3 squares.
-  The dragon slides 3 squares south and flumps into the snowy bank.
-  The dragon breathes west and freezes 3 squares.
-  Breaths left: 0 of 3. Water left: 0.
-  Horseshoe Creek is glazed from bank to bank! Type next for another lake.
-  """
-
-fn crossing_start(breaths: Int) -> Text {
-  """
-    Lake 2 of 12: The Crossing
-    Open water stops a slide. Don't freeze your brake until you've used it.
-    Breaths left: {breaths} of {breaths}. Water left: 9.
-    """
-}
-
-// The list of the twelve, with each of `changed` in place of the line that has its number.
-fn list_of_twelve(changed: [Str]) -> Text {
-  list = """
-       1  Horseshoe Creek   3 breaths
-       2  The Crossing      4 breaths
-       3  Two Stones        5 breaths
-       4  Otter Pool        5 breaths
-       5  Willow Pond       6 breaths
-       6  Heron's Rest      7 breaths
-       7  Moon Mirror       8 breaths
-       8  The Holt          9 breaths
-       9  Troll's Teeth    10 breaths
-      10  Castle Moat      11 breaths
-      11  Longwater        12 breaths
-      12  Dawn Mere        12 breaths
-    """
-
-  var lines = list.lines()
-  for line in changed {
-    number = line[1..4].trim().to_int() else panic("a line of the list has a number")
-    lines[number - 1] = line
-  }
-
-  lines.join("\n")
-}
-
-// A reply that shows a lake, whose rows are given without their border of bank.
-fn with_lake(message: Str, rows: [Str], status: Str) -> Text {
-  border = "  {"# ".repeat(rows[0].words().count() + 1)}#"
-  "{message}\n\n{border}\n{rows.map(row => "  # {row} #\n").join("")}{border}\n\n{status}"
-}
-
-const morning = """
-  The sun comes up, and every lake in the valley shines like glass. The otters
-  are already sliding. The dragon, very proud and a little bruised, falls asleep.
-  """
-
-const go_on = "Type next for another lake."
-
-const out_of_breath =
-  "The dragon is out of breath, with water still open. Type undo, restart or hint."
-
-const try_moves = "An otter whispers that it can still be done. Try:"
-const try_undo = "An otter shakes its head: it can't be done from here. Try: undo"
-const after_r = "To begin this lake again, type the whole word: restart"
-const after_q = "To stop playing, type the whole word: quit"
-const nothing_to_undo = "There's no move to take back."
-const unknown_word = "The dragon tilts its head. Type help to see the words that it knows."
 
 // ---- Arguments, input and output ----
 
@@ -332,7 +203,7 @@ test "no line of one character ends the game or loses more than one move" with s
   with_game(() => {
     for key in keys {
       play_game("", game => {
-        _ = game.shows("{creek_solution}\nnext\nbe e bn\n{key}")
+        _ = game.shows("be e bs s bw\nnext\nbe e bn\n{key}")
 
         // Whatever the key did, two of the three moves are still there, and lake 1 is glazed.
         expect game.says("undo 2").starts_with("Took back 2 moves.")
@@ -363,7 +234,7 @@ test "a lake keeps its breaths while another is played" with scenarios {
     expect without_drawings(game.opening) == crossing_start(4)
     expect game.says("  BREATHS   99 ") == crossing_start(99)
     expect game.says("lake 1") == creek_start(3)
-    expect game.says(creek_solution) == creek_won
+    expect game.says("be e bs s bw") == creek_won
     expect game.says("next") == crossing_start(99)
     expect game.says("lakes") == list_of_twelve([
       "   1  Horseshoe Creek   3 breaths  glazed",
@@ -374,7 +245,7 @@ test "a lake keeps its breaths while another is played" with scenarios {
 
 test "a glazed lake stays glazed, and its breaths can be set again or put back" with scenarios {
   with_game(() => play_game("", game => {
-    expect game.says(creek_solution) == creek_won
+    expect game.says("be e bs s bw") == creek_won
     expect game.says("breaths 04") == creek_start(4)
     expect game.says("lakes") == list_of_twelve([">  1  Horseshoe Creek   4 breaths  glazed"])
     expect game.says("be e") == creek_after_be_e(4)
