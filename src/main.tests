@@ -153,6 +153,64 @@ test "every lake is won by typing its solution, and not a move sooner" with scen
   })
 }
 
+test "a refused move gives its reason, and the rest of its line is skipped" with scenarios {
+  with_game(() => play_game("3", game => {
+    expect game.says("e").starts_with("The dragon can't slide east: open water is in the way.\n")
+    expect game.says("bs bn").contains("north: there's nothing to freeze within reach.\nBreaths")
+    expect game.says("bs s").contains("within reach.\nSkipped the 1 move after that.")
+    expect game.says("be be e bs")
+      .ends_with("Skipped the 2 moves after that.\nBreaths left: 3 of 5. Water left: 6.")
+
+    _ = game.says("restart")
+    expect game.says("bs s be bw n bw w s n").contains("south: open water is in the way.\nSkipped")
+    expect game.says("bs be w") == """
+      The dragon breathes south and freezes 1 square.
+      The dragon can't breathe east: no breaths are left.
+      Skipped the 1 move after that.
+      Breaths left: 0 of 5. Water left: 1.
+      {out_of_breath}
+      """
+
+    _ = game.says("lake 4")
+    expect game.says("e bn")
+      .starts_with("The dragon can't slide east: an otter hole is in the way.")
+  }))
+}
+
+test "a refused undo or number of breaths leaves my moves" with scenarios {
+  with_game(() => play_game("", game => {
+    expect game.says("be e e").contains("can't slide east: the bank is in the way.")
+    expect game.says("undo 3") == "You've only made 2 moves on this lake."
+    expect game.says("undo 0") == "How many moves? Type undo, or undo and a number, as in: undo 3"
+    expect game.says("breaths 2")
+      == "Horseshoe Creek can't be finished with 2 breaths, so nothing has changed."
+    expect game.says("breaths 1")
+      == "Horseshoe Creek can't be finished with 1 breath, so nothing has changed."
+    expect game.says("undo 2") == "Took back 2 moves.\nBreaths left: 3 of 3. Water left: 9."
+  }))
+}
+
+test "a win outlasts a refusal and a slide, and its mark outlasts an undo" with scenarios {
+  with_game(() => play_game("", game => {
+    expect game.says("be e bs s bw bn").ends_with(go_on)
+    expect game.says("hint") == "There's nothing left to freeze here."
+    expect game.says("w").ends_with(go_on)
+    expect game.says("undo 2") == "Took back 2 moves.\nBreaths left: 1 of 3. Water left: 3."
+    expect game.says("lake") == list_of_twelve([">  1  Horseshoe Creek   3 breaths  glazed"])
+    expect game.says("lake 12").starts_with("Lake 12 of 12: Dawn Mere\n")
+    expect game.says("next") == crossing_start(4)
+  }))
+}
+
+test "moves can be spelled out in any case, and an empty line is a look" with scenarios {
+  with_game(() => play_game("", game => {
+    expect game.says("b right slide east") == creek_after_be_e(3)
+    expect game.shows("") == game.shows("look")
+    expect game.says("breathe down down bleft oops") == unknown_word
+    expect game.says("BREATHE Down down bleft") == creek_won.lines()[2..].join("\n")
+  }))
+}
+
 test "help gives the rules and every command" with scenarios {
   with_game(() => play_game("", game => {
     expect game.shows("help") == """
@@ -527,6 +585,16 @@ test "it's still taken after an undo, a restart and another lake" with scenarios
   }))
 }
 
+test "hints take up a win with fewer breaths, without its needless slides" with scenarios {
+  with_game(() => play_file(marsh, game => {
+    expect game.says("bs s n s n {marsh_in_12.trim_prefix("bs ")}").ends_with(morning)
+    _ = game.says("restart")
+    expect game.says("hint") == "{try_moves} bs"
+    _ = game.says("bs")
+    expect game.says("hint") == "{try_moves} s e bs"
+  }))
+}
+
 // ---- Refusing a file ----
 
 test "the first faulty lake stops the game before it prints anything" with scenarios {
@@ -548,6 +616,19 @@ test "the first faulty lake stops the game before it prints anything" with scena
   })
 }
 
+test "a drawing is measured without its bank, and a wrong symbol comes first" with scenarios {
+  with_game(() => {
+    expect_refused(
+      "lake: Ten\n# D ~ . . . . . . . . #\n\nlake: Eleven\nD~.........\n",
+      "line 4: Eleven has to fit in 10 by 10 squares",
+    )
+    expect_refused(
+      "{puddle}lake: Smudge\nD ~ D\n~ x ~\n",
+      "line 5: a row can hold only D ~ . o ^ # and spaces",
+    )
+  })
+}
+
 test "a file in UTF-16 is told to be saved as UTF-8" with scenarios {
   is_big_endian = each(true, false)
   text = "{each("", "\u{feff}")}lake: Puddle\nD~\n"
@@ -562,7 +643,10 @@ test "a file in UTF-16 is told to be saved as UTF-8" with scenarios {
 
 test "a file needs some lakes, and has to have the starting one" with scenarios {
   with_game(() => {
-    expect_refused("\n", "the file has no lakes; begin one with lake: NAME")
+    for blank in ["\n", "\u{feff}\r\n \t\n"] {
+      expect_refused(blank, "the file has no lakes; begin one with lake: NAME")
+    }
+
     expect_refused(mill_pond, "LAKE isn't valid (see --help)", "--lakes mine.txt 2")
   })
 }

@@ -83,6 +83,11 @@ expect_text 'Sea is too hard to check with 36 breaths, so nothing has changed.'
 expect_text 'Took back 2 moves.'
 expect_text 'Breaths left: 60 of 60.'
 
+sed 's/breaths: 12/breaths: 99/' marsh.txt > easy_marsh.txt
+printf 'bs\nbreaths 12\nlook\n' | timeout 30 "$PROGRAM" --lakes easy_marsh.txt | tail -n 16 > out
+expect_text 'Marsh is too hard to check with 12 breaths, so nothing has changed.'
+expect_text 'Breaths left: 98 of 99. Water left: 22.'
+
 # A full file of the hardest built-in lake, each in a wide border of bank.
 bank=$(yes '#' | head -n 5000 | tr -d '\n')
 for number in $(seq 99); do
