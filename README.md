@@ -38,7 +38,7 @@ counts. Every lake can be finished, so a number that's too few is refused, and y
 comes with the fewest that will do. Once you've won a lake, the number of breaths that you used, or
 any higher one, is taken for it until the program ends.
 
-The lakes are in src/puzzles.stet, beside their solutions, so don't look if you mean to play.
+The lakes are in src/twelve.stet, beside their solutions, so don't look if you mean to play.
 
 ## Lakes of your own
 

@@ -1,7 +1,7 @@
 // What a line of input asks for.
+import ./bounds { Breaths, Number, parse_breaths }
 import ./notation
 import ./position { Move }
-import ./puzzles { Breaths, Number, parse_breaths }
 
 pub type Count = Int where it >= 1
 

@@ -1,6 +1,6 @@
 import ./lake { Square }
 import ./plain_search { can_be_won }
-import ./puzzles
+import ./twelve
 
 type Verdict = fair(Size) | unfair(Unfair) | too_hard
 
@@ -17,7 +17,7 @@ fn verdict(drawn: Position, stated: Size?, limit: Size = solver.max_stops) -> Ve
 }
 
 test "each of the twelve is settled with no breaths, its own, too few or plenty" {
-  start = puzzles.all[each(0..puzzles.all.size)].start
+  start = twelve.all[each(0..twelve.all.size)].start
   expect verdict(start, none) == :fair(start.breaths)
   for stated in 1..=99 {
     expect verdict(start, stated)
@@ -36,7 +36,7 @@ test "a pocket with no brake can't be finished, whatever is stated" {
 }
 
 test "a way with the stated breaths is enough, though the fewest is too hard to find" {
-  start = puzzles.all[11].start
+  start = twelve.all[11].start
   expect verdict(start, 99, limit: 1000) == :fair(99)
   expect verdict(start, each(none, some(1)), limit: 1000) == :too_hard
 }

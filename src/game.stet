@@ -1,6 +1,7 @@
 // One attempt at one lake, whose moves can be taken back.
+import ./bounds { Number }
 import ./position { Move, Position, breaths_in, is_one_move }
-import ./puzzles { Number, Puzzle }
+import ./puzzle { Puzzle }
 import ./solver
 
 pub type Game {

@@ -1,8 +1,8 @@
 // Advice on what to do next.
 import ./game { Game }
 import ./position { Move, Position }
+import ./puzzle { Puzzle, can_be_finished }
 import ./solver { Solver }
-import ./puzzles { Puzzle }
 
 pub type Hint = already_won | play(List<Move>) | undo(Int) | cannot_tell
 
@@ -70,7 +70,7 @@ pub fn for_game(game: Game) -> Hint {
   // This is never reached.
   prove false by {
     // The game began at a start that has a solution, even if the player set its breaths.
-    puzzles.can_be_finished(game.puzzle)
+    can_be_finished(game.puzzle)
   }
 
   panic("every lake can be finished from its start")

@@ -9,7 +9,7 @@ fn played(take game: Game, moves: [Move]) -> Game {
 }
 
 fn game_after(lake: BuiltIn, moves: Str) -> Game {
-  played(Game.new(puzzles.all, lake), notation.parse_moves(moves))
+  played(Game.new(twelve.all, lake), notation.parse_moves(moves))
 }
 
 expect for_game(game_after(1, "be")) == :play([:slide(:east), :breathe(:south)])
@@ -27,7 +27,7 @@ test "after any play, hints finish the lake with one undo at most" (
 ) {
   set_time_limit(120s)
 
-  expect_hints_finish(Game.new(puzzles.all, lake), moves)
+  expect_hints_finish(Game.new(twelve.all, lake), moves)
 }
 
 test "hints do the same with breaths to spare" (lake: BuiltIn, spare: u8, moves: List<Move>) {
@@ -54,7 +54,7 @@ fn expect_hints_finish(take game: Game, moves: [Move]) {
 
 // Follows a lake's solution for `count` moves, and then breathes and slides the given way.
 fn game_astray(lake: BuiltIn, count: Int, direction: Direction) -> Game {
-  var game = Game.new(puzzles.all, lake)
+  var game = Game.new(twelve.all, lake)
   for move in twelve.numbered(lake).solution[..count] { game.play(move) }
   game.play(:breathe(direction))
   game.play(:slide(direction)) catch _ {}
@@ -62,7 +62,7 @@ fn game_astray(lake: BuiltIn, count: Int, direction: Direction) -> Game {
 }
 
 test "after any wrong turn on any lake, a hint goes back as far as a plain search does" {
-  lake: BuiltIn = each(1..=puzzles.all.size)
+  lake: BuiltIn = each(1..=twelve.all.size)
   var dead_ends = 0
   for count in 0..twelve.numbered(lake).solution.size {
     for direction in Direction.all {

@@ -1,8 +1,9 @@
 // Reads and checks a file of the player's own lakes. README.md gives its form.
+import ./bounds { Lakes, max_breaths, max_lakes, parse_breaths }
 import ./fairness { Unfair, is_fewest }
 import ./picture
 import ./position { Position }
-import ./puzzles { Lakes, Puzzle, max_breaths, max_lakes, parse_breaths }
+import ./puzzle { Puzzle }
 import ./solver { LimitReached }
 
 const max_name_chars = 16
@@ -158,7 +159,7 @@ fn Draft.to_puzzle(self, search_limit: Size) -> Puzzle {
     }
   }
 
-  Puzzle.new(@name, @intro else "", start, solution, search_limit)
+  Puzzle.from_file(@name, @intro else "", start, solution, search_limit)
 }
 
 // The squares and the dragon, with no breaths yet.

@@ -1,3 +1,5 @@
+import ./twelve
+
 fn lakes_in(contents: [u8]) -> Lakes { parse(contents) else panic("the file has no lakes") }
 
 fn fault_in(contents: [u8], search_limit: Size = solver.max_stops) -> Text {
@@ -37,14 +39,14 @@ test "a byte order mark anywhere else is an ordinary character" {
 test "the twelve lakes, copied from the game, are the same with their breaths or without" {
   has_breaths = each(true, false)
   var file = ""
-  for puzzle in puzzles.all {
+  for puzzle in twelve.all {
     file.add("lake: {puzzle.name}\nintro: {puzzle.intro}\n")
     if has_breaths { file.add("breaths: {puzzle.start.breaths}\n") }
     file.add("{picture.draw(puzzle.start.lake, puzzle.start.dragon)}\n")
   }
 
   expect lakes_in(file).map(puzzle => (puzzle.name, puzzle.intro, puzzle.start))
-    == puzzles.all.map(puzzle => (puzzle.name, puzzle.intro, puzzle.start))
+    == twelve.all.map(puzzle => (puzzle.name, puzzle.intro, puzzle.start))
 }
 
 test "only the outer bank is dropped" {

@@ -3,9 +3,10 @@ import cli
 import io
 import system
 import terminal
+import ./bounds { Lakes, Number }
 import ./lake_file { Fault }
-import ./puzzles { Lakes, Number }
 import ./session { Session }
+import ./twelve
 
 // A puzzle in which a frost dragon has to freeze a whole lake. Type help in the game for the rules.
 data Options {
@@ -16,7 +17,7 @@ data Options {
 Options is cli.Cli { lake as "LAKE", lakes as "--lakes FILE" }
 
 fn load_lakes(file: cli.File?) -> Lakes? {
-  if file is some(own) { lake_file.parse(io.read(own.path())) } else { puzzles.all }
+  if file is some(own) { lake_file.parse(io.read(own.path())) } else { twelve.all }
 }
 
 fn play(take lakes: Lakes, first_lake: Number) {

@@ -81,7 +81,7 @@ test "each line is answered before the next is typed, and quit ends the game" wi
 
 test "one session answers every line in order, and none after quit" with scenarios {
   lines = ["be e be e", "hint", "oops", "", "undo", "bn bs", "lakes", "next", "restart", "quit"]
-  var session = Session.new(puzzles.all, 2), expected = "{session.opening()}\n\n"
+  var session = Session.new(twelve.all, 2), expected = "{session.opening()}\n\n"
   expect expected.ends_with("{session.reply("look")}\n\n")
   for line in lines { expected.add("{session.reply(line)}\n\n") }
   with_game(() => {
@@ -106,7 +106,7 @@ test "a lake that doesn't exist is a usage error" with scenarios {
       expect result.exit_code == 2 and result.stdout == ""
     }
 
-    expect run_command("--help").stdout.contains("from 1 to {puzzles.all.size}")
+    expect run_command("--help").stdout.contains("from 1 to {twelve.all.size}")
   })
 }
 
@@ -143,7 +143,7 @@ test "a terminal shows the same lake with NO_COLOR as without it" with scenarios
 
 test "every lake is won by typing its solution, and not a move sooner" with scenarios {
   with_game(() => {
-    for index, puzzle in puzzles.all {
+    for index, puzzle in twelve.all {
       moves = notation.write_moves(puzzle.solution)
       all_but_last = notation.write_moves(puzzle.solution[..puzzle.solution.size - 1])
       victory = "{puzzle.name} is glazed"

@@ -1,6 +1,6 @@
 // Files of lakes for main.tests to play.
 import ./picture
-import ./puzzles
+import ./twelve
 
 pub const mill_pond = "lake: Mill Pond\nintro: Mind the corner.\nbreaths: 3\nD ~ ~ ~\n# # # ~\n"
 
@@ -13,7 +13,7 @@ pub const otter_slide_from_windows =
 // Thirteen lakes, with no intros and no breaths stated.
 pub fn twelve_and_tee() -> Text {
   var file = ""
-  for puzzle in puzzles.all {
+  for puzzle in twelve.all {
     rows = puzzle.start.lake.rows.size
     drawing = picture.draw(puzzle.start.lake, puzzle.start.dragon).replace(" ", "")
     inside = drawing.lines()[1..=rows].map(row => row[1..row.size - 1]).join("\n")

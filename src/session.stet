@@ -1,12 +1,12 @@
 // The conversation with the player: a line comes in, and a reply goes out.
 import colors { ColorSupport }
+import ./bounds { Breaths, Lakes, Number }
 import ./command { BadNumber, Count, NeedsWholeWord }
 import ./game { Game }
 import ./hint
 import ./notation { NotationError }
 import ./picture
 import ./position { Move, Position, breaths_in }
-import ./puzzles { Breaths, Lakes, Number }
 import ./words
 
 pub type Session {

@@ -1,10 +1,11 @@
 import ./lake { Spot }
 import ./notation
+import ./puzzle { Puzzle }
 import ./twelve { BuiltIn }
 
 // Returns the reply to the last of these lines.
 fn last_reply(lake: BuiltIn, lines: [Str]) -> Text {
-  var session = Session.new(puzzles.all, lake), reply = ""
+  var session = Session.new(twelve.all, lake), reply = ""
   for line in lines { reply = session.reply(line) }
   reply
 }
@@ -79,7 +80,7 @@ test "restart begins the same lake afresh" {
 }
 
 test "r and q only ask for the whole word, before a win or after it" {
-  var session = Session.new(puzzles.all, 1)
+  var session = Session.new(twelve.all, 1)
   for line in ["look", "be e bs", "s bw", "next", "be e"] {
     _ = session.reply(line)
     before = copy session
@@ -118,7 +119,7 @@ test "setting the breaths replies as restart does and forgets the moves, even wi
 }
 
 test "too few breaths are refused, and cost neither the moves nor the number that was set" {
-  var session = Session.new(puzzles.all, 1)
+  var session = Session.new(twelve.all, 1)
   for line in ["look", "breaths 7", "be e", "bs s bw"] {
     _ = session.reply(line)
     before = copy session
@@ -130,8 +131,8 @@ test "too few breaths are refused, and cost neither the moves nor the number tha
 }
 
 test "a number that can't be settled is refused, and isn't called too few" {
-  known = puzzles.puzzle("Long Reach", "", 20, "be e be", "D . . ~ ~ ~")
-  var session = Session.new([puzzles.Puzzle.new(known.name, "", known.start, known.solution, 0)], 1)
+  known = Puzzle.built_in("Long Reach", "", 20, "be e be", "D . . ~ ~ ~")
+  var session = Session.new([Puzzle.from_file(known.name, "", known.start, known.solution, 0)], 1)
   _ = session.reply("be")
   before = copy session
   expect session.reply("breaths 1")
@@ -169,8 +170,8 @@ test "next passes over glazed lakes, and comes round to the first" {
 }
 
 test "morning comes only when every lake is glazed, whichever is the last" {
-  var session = Session.new(puzzles.all, each(1..=puzzles.all.size))
-  for _ in 1..puzzles.all.size {
+  var session = Session.new(twelve.all, each(1..=twelve.all.size))
+  for _ in 1..twelve.all.size {
     expect session.reply(solution_of(session.game.number)).ends_with(words.go_on)
     _ = session.reply("next")
   }
@@ -181,7 +182,7 @@ test "morning comes only when every lake is glazed, whichever is the last" {
 }
 
 fn puddles(count: Number) -> Lakes {
-  List.filled_by(count, index => puzzles.puzzle("Puddle {index + 1}", "", 1, "be", "D ~"))
+  List.filled_by(count, index => Puzzle.built_in("Puddle {index + 1}", "", 1, "be", "D ~"))
 }
 
 test "the heading, lake N, next and morning go by the session's own lakes" {
@@ -199,7 +200,7 @@ test "the heading, lake N, next and morning go by the session's own lakes" {
 }
 
 test "the list says 1 breath, and keeps its columns" {
-  etang = puzzles.puzzle("Étang", "", 10, "be", "D ~")
+  etang = Puzzle.built_in("Étang", "", 10, "be", "D ~")
   var session = Session.new(puddles(2) + [etang], 2)
   for line in ["be", "next", "be"] { _ = session.reply(line) }
   expect session.reply("lakes") == """
@@ -229,8 +230,8 @@ fn Session.follow_hint(edit self) -> Text {
 }
 
 test "typing each hint as it's printed spends one breath, and wins any lake" {
-  lake: BuiltIn = each(1..=puzzles.all.size)
-  var session = Session.new(puzzles.all, lake)
+  lake: BuiltIn = each(1..=twelve.all.size)
+  var session = Session.new(twelve.all, lake)
   for left in reverse 0..twelve.numbered(lake).start.breaths {
     expect session.follow_hint().contains("Breaths left: {left} of")
   }
@@ -268,7 +269,7 @@ fn Typed.line(self) -> Text {
 }
 
 test "any run of commands is understood, and every reply fits 80 columns" (lines: List<Typed>) {
-  var session = Session.new(puzzles.all, 1)
+  var session = Session.new(twelve.all, 1)
   for typed in lines {
     reply = session.reply(typed.line())
     expect reply != words.not_understood(:unknown_word)
@@ -306,12 +307,12 @@ type Steps = List<Step> where it.size <= 20
 fn Model.position(self) -> read Position { @positions[@positions.size - 1] }
 
 fn Model.breaths_of(self, lake: BuiltIn) -> Size {
-  @chosen_breaths.get(lake) else puzzles.all[lake - 1].start.breaths
+  @chosen_breaths.get(lake) else twelve.all[lake - 1].start.breaths
 }
 
 fn Model.begin(edit self, lake: BuiltIn) {
   @lake = lake
-  @positions = [puzzles.all[lake - 1].start.with_breaths(@breaths_of(lake))]
+  @positions = [twelve.all[lake - 1].start.with_breaths(@breaths_of(lake))]
 }
 
 fn Model.play(edit self, moves: [Move]) -> Text {
@@ -329,7 +330,7 @@ fn Model.act(edit self, step: Step) -> Text {
   match step {
     :moves(moves) => return @play(moves)
     :solve(left_out) => {
-      solution = puzzles.all[@lake - 1].solution
+      solution = twelve.all[@lake - 1].solution
       return @play(solution[..solution.size - left_out])
     }
     :undo(count) => {
@@ -343,7 +344,7 @@ fn Model.act(edit self, step: Step) -> Text {
     :restart => @begin(@lake)
     :breaths(count) => {
       // Each of the twelve comes with the fewest breaths that finish it.
-      if puzzles.all[@lake - 1].start.breaths <= count <= 99 {
+      if twelve.all[@lake - 1].start.breaths <= count <= 99 {
         @chosen_breaths[@lake] = count
         @begin(@lake)
       }
@@ -351,7 +352,7 @@ fn Model.act(edit self, step: Step) -> Text {
       return "breaths {count}"
     }
     :next => {
-      numbers = List.filled_by(puzzles.all.size, index => index + 1)
+      numbers = List.filled_by(twelve.all.size, index => index + 1)
       others = numbers[@lake..] + numbers[..@lake - 1]
       if others.find_where(lake => not @won.has(lake)) is some(at) { @begin(others[at]) }
     }
@@ -376,17 +377,17 @@ fn Model.expect_shown_in(self, reply: Str) {
   given = @positions[0].breaths
   expect drawing.count("D") == 1
   expect status.lines()[0] == "Breaths left: {position.breaths} of {given}. Water left: {water}."
-  expect status.contains("{puzzles.all[@lake - 1].name} is glazed") == (water == 0)
+  expect status.contains("{twelve.all[@lake - 1].name} is glazed") == (water == 0)
   expect status.contains("out of breath") == (water > 0 and position.breaths == 0)
 
-  is_all_won = Set.of(@won).size == puzzles.all.size
+  is_all_won = Set.of(@won).size == twelve.all.size
   expect reply.ends_with(words.go_on) == (water == 0 and not is_all_won)
   expect reply.ends_with(words.morning) == (water == 0 and is_all_won)
 }
 
 test "what the player sees agrees with a plain model" (first: BuiltIn, steps: Steps) {
-  var session = Session.new(puzzles.all, first)
-  var model = Model { lake: first, positions: [puzzles.all[first - 1].start] }
+  var session = Session.new(twelve.all, first)
+  var model = Model { lake: first, positions: [twelve.all[first - 1].start] }
   for step in steps {
     before = copy model
     reply = session.reply(model.act(step))
@@ -394,11 +395,11 @@ test "what the player sees agrees with a plain model" (first: BuiltIn, steps: St
     if model != before { model.expect_shown_in(reply) }
 
     look = session.reply("look")
-    expect look.starts_with("Lake {model.lake} of 12: {puzzles.all[model.lake - 1].name}\n")
+    expect look.starts_with("Lake {model.lake} of 12: {twelve.all[model.lake - 1].name}\n")
     model.expect_shown_in(look)
 
     list = session.reply("lakes").lines()
-    expect list.size == puzzles.all.size
+    expect list.size == twelve.all.size
     for index, line in list {
       expect line.starts_with(">") == (index + 1 == model.lake)
       expect line.contains(" {model.breaths_of(index + 1)} breaths")
@@ -422,8 +423,8 @@ type Errands = List<Errand> where it.size <= 12
 
 test "a lake takes any breaths that I've won it with, and hints then win it" (errands: Errands) {
   // It comes with the wasteful way, and its limit lets no search find a better one.
-  known = puzzles.puzzle("Two Ends", "", 9, Win.wasteful.moves, "~ ~ ~ . . D . . ~ ~ ~")
-  two_ends = puzzles.Puzzle.new(known.name, "", known.start, known.solution, 0)
+  known = Puzzle.built_in("Two Ends", "", 9, Win.wasteful.moves, "~ ~ ~ . . D . . ~ ~ ~")
+  two_ends = Puzzle.from_file(known.name, "", known.start, known.solution, 0)
   var session = Session.new([two_ends, two_ends], 1), enough = [4, 4]
   for errand in errands {
     if errand is :win(_) { _ = session.reply("restart") }

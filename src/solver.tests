@@ -1,7 +1,7 @@
 import ./lake { Square }
 import ./picture
 import ./plain_search { can_be_won }
-import ./puzzles
+import ./twelve
 
 fn can_solve(position: Position) -> Bool {
   var solver = Solver.new()
@@ -9,7 +9,7 @@ fn can_solve(position: Position) -> Bool {
 }
 
 test "each lake needs every one of its breaths" {
-  start = puzzles.all[each(0..puzzles.all.size)].start
+  start = twelve.all[each(0..twelve.all.size)].start
   drawing = picture.draw(start.lake, start.dragon)
   expect can_solve(start)
   expect not can_solve(Position.from_picture(drawing, start.breaths - 1))
@@ -25,7 +25,7 @@ test "agrees with a plain search along any walk on the smaller lakes" (
   lake: u8,
   moves: List<Move>,
 ) {
-  var solver = Solver.new(), position = copy puzzles.all[lake % 6].start
+  var solver = Solver.new(), position = copy twelve.all[lake % 6].start
   for move in moves {
     position = position.after(move) catch _ { continue }
     expect (solver.solve(position) is not none) == can_be_won(position)
@@ -49,7 +49,7 @@ test "what's remembered for one number of breaths doesn't mislead it for another
   lake: u8,
   tries: List<u8>,
 ) {
-  start = puzzles.all[lake % 8].start
+  start = twelve.all[lake % 8].start
   var solver = Solver.new()
   for drawn in tries {
     breaths = drawn % 24
@@ -59,17 +59,17 @@ test "what's remembered for one number of breaths doesn't mislead it for another
 
 test "the limit counts each stop, over all of a solver's searches" {
   // The three breaths are tried from one, two and three stops.
-  start = puzzles.all[0].start
+  start = twelve.all[0].start
   var short = Solver.new(5), enough = Solver.new(6)
   expect short.solve(start) fails LimitReached {}
-  expect enough.solve(start) == puzzles.all[0].solution
+  expect enough.solve(start) == twelve.all[0].solution
   expect enough.solve(start) fails LimitReached {}
 }
 
 // A hint tries the stops from a position at most once, since it then has a win or a dead end. So no
 // hint costs more than the sum over all the positions that aren't ruled out by their water.
 test "no hint on a copy of the twelve lakes can reach the limit, whatever was played" {
-  var waiting: List<Position> = [puzzles.all[each(0..puzzles.all.size)].start]
+  var waiting: List<Position> = [twelve.all[each(0..twelve.all.size)].start]
   var seen = Set<Position>(), stops = 0
   while waiting.pop() is some(position) {
     if seen.has(position) or position.lake.water_left() > 3 * position.breaths { continue }
@@ -116,7 +116,7 @@ fn groups_from(start: Position) -> Map<StopGroup, List<Int>> {
 test "nor can a hint reach it with any other number of breaths" {
   set_time_limit(120s)
 
-  start = puzzles.all[each(0..puzzles.all.size)].start
+  start = twelve.all[each(0..twelve.all.size)].start
   groups = groups_from(start.with_breaths(99))
     .map((group, counts) => (group.lake.water_left(), group.dragons.size, copy counts))
 
@@ -155,7 +155,7 @@ test "a win is retraced with its own breaths, and the fewest slides to each" (
   wandering: List<Move>,
 ) {
   // The game makes any of the moves that leave a way to win, and then takes that way.
-  start = puzzles.all[lake % 9].start.with_breaths(99)
+  start = twelve.all[lake % 9].start.with_breaths(99)
   var solver = Solver.new(), past = List<Position>(), position = copy start
   for move in wandering {
     next = position.after(move) catch _ { continue }

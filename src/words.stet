@@ -1,11 +1,12 @@
 // What the game says.
+import ./bounds { Breaths, Lakes, Number, max_breaths }
 import ./command { BadNumber, NeedsWholeWord }
 import ./game { Game }
 import ./hint { Hint }
 import ./lake { Square }
 import ./notation { NotationError }
 import ./position { Move, Position, Refusal }
-import ./puzzles { Breaths, BreathsRefusal, Lakes, Number, max_breaths }
+import ./puzzle { BreathsRefusal }
 
 pub const welcome = """
   THE DRAGON GLAZES THE LAKE

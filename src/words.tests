@@ -66,8 +66,8 @@ fn Session.expect_true_account(edit self, move: Move) {
 }
 
 test "every move from every step of a solution is told truly" {
-  lake: BuiltIn = each(1..=puzzles.all.size)
-  var session = Session.new(puzzles.all, lake)
+  lake: BuiltIn = each(1..=twelve.all.size)
+  var session = Session.new(twelve.all, lake)
   for step in twelve.numbered(lake).solution {
     session.expect_true_account(step)
     for direction in Direction.all {
@@ -80,6 +80,6 @@ test "every move from every step of a solution is told truly" {
 }
 
 test "any moves on any lake are told truly" (lake: BuiltIn, typed: List<Move>) {
-  var session = Session.new(puzzles.all, lake)
+  var session = Session.new(twelve.all, lake)
   for move in typed { session.expect_true_account(move) }
 }
