@@ -11,9 +11,9 @@ pub spec fn is_fewest(drawn: Position, breaths: Size) -> Bool {
 }
 
 // Returns the lake's start, with the stated breaths or else the fewest, and moves that win from it.
-// The breaths in `drawn` are ignored. It fails with `LimitReached` if `limit` stops don't settle
-// it.
-pub fn check(drawn: Position, stated: Size?, limit: Size) -> (Position, List<Move>) {
+// The breaths in `drawn` are ignored. It fails with `LimitReached` if `search_limit` stops don't
+// settle it.
+pub fn check(drawn: Position, stated: Size?, search_limit: Size) -> (Position, List<Move>) {
   claim if succeeds {
     result.0.lake == drawn.lake and result.0.dragon == drawn.dragon and result.0.wins_with(result.1)
   }
@@ -31,7 +31,7 @@ pub fn check(drawn: Position, stated: Size?, limit: Size) -> (Position, List<Mov
   }
 
   // The stated breaths come first, since a way with those needs no more searching.
-  var solver = Solver.new(limit)
+  var solver = Solver.new(search_limit)
   if stated is some(given) {
     start = drawn.with_breaths(given)
     if solver.solve(start) is some(moves) { return (start, moves) }

@@ -4,8 +4,12 @@ import ./twelve
 
 type Verdict = fair(Size) | unfair(Unfair) | too_hard
 
-fn verdict(drawn: Position, stated: Size?, limit: Size = solver.max_stops) -> Verdict {
-  (start, moves) = check(drawn, stated, limit) catch e {
+fn verdict(
+  drawn: Position,
+  stated: Size?,
+  search_limit: Size = solver.default_search_limit,
+) -> Verdict {
+  (start, moves) = check(drawn, stated, search_limit) catch e {
     return match e {
       Unfair(reason) => :unfair(reason)
       solver.LimitReached(_) => :too_hard
@@ -37,15 +41,15 @@ test "a pocket with no brake can't be finished, whatever is stated" {
 
 test "a way with the stated breaths is enough, though the fewest is too hard to find" {
   start = twelve.all[11].start
-  expect verdict(start, 99, limit: 1000) == :fair(99)
-  expect verdict(start, each(none, some(1)), limit: 1000) == :too_hard
+  expect verdict(start, 99, search_limit: 1000) == :fair(99)
+  expect verdict(start, each(none, some(1)), search_limit: 1000) == :too_hard
 }
 
 test "agrees with a plain search on made-up lakes, and a low limit only makes it give up" (
   obstacles: List<(u8, Square)>,
   dragon: u8,
   breaths: u8?,
-  limit: u8,
+  search_limit: u8,
 ) {
   var symbols: List<Text> = List.filled(12, "~")
   for (at, square) in obstacles { symbols[at % 12] = "{square.symbol}" }
@@ -62,5 +66,5 @@ test "agrees with a plain search on made-up lakes, and a low limit only makes it
   }
 
   expect verdict(drawn, stated) == expected
-  expect [expected, :too_hard].has(verdict(drawn, stated, limit))
+  expect [expected, :too_hard].has(verdict(drawn, stated, search_limit))
 }

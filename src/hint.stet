@@ -17,7 +17,7 @@ pub fn for_game(game: Game) -> Hint {
   claim (result is :already_won) == game.position.is_won()
 
   // It can always tell, except on a lake whose hints have a limit.
-  claim if game.puzzle.hint_limit is none { result is not :cannot_tell }
+  claim if game.puzzle.origin is :built_in { result is not :cannot_tell }
 
   // If it can tell, it says that it can't be done exactly when no moves can win.
   claim if result is not :cannot_tell { (result is :undo(_)) == game.position.is_lost() }
@@ -39,7 +39,7 @@ pub fn for_game(game: Game) -> Hint {
   }
 
   // Where there's a limit, a hint on the known way gives that way's next moves.
-  claim if game.puzzle.hint_limit is not none
+  claim if game.puzzle.origin is :from_file(_)
       and not game.position.is_won()
       and game.puzzle.known_way().find(game.position) is some(at) {
     result is :play(moves) and moves.is_prefix_of(game.puzzle.solution[at..])
@@ -49,11 +49,11 @@ pub fn for_game(game: Game) -> Hint {
 
   // A search with a limit might give up, so there hints keep to the solution that's known.
   known_way = game.puzzle.known_way()
-  if game.puzzle.hint_limit is not none and known_way.find(game.position) is some(at) {
+  if game.puzzle.origin is :from_file(_) and known_way.find(game.position) is some(at) {
     return :play(up_to_first_breath(game.position, game.puzzle.solution[at..]))
   }
 
-  var solver = Solver.new(game.puzzle.hint_limit)
+  var solver = Solver.new(game.puzzle.search_limit())
   way = solver.solve(game.position) catch _ { return :cannot_tell }
   if way is some(moves) { return :play(up_to_first_breath(game.position, moves)) }
 
@@ -99,14 +99,14 @@ pub fn following_hints_wins(puzzle: Puzzle) -> Bool {
   while for_game(game) is :play(moves) {
     // The game can still be won, and under a limit it's still on the known way.
     invariant game.puzzle == puzzle and not game.position.is_lost()
-    invariant if puzzle.hint_limit is not none { way.has(game.position) }
+    invariant if puzzle.origin is :from_file(_) { way.has(game.position) }
     decreases game.position.breaths
 
     spec from = game.position
     for done, move in moves {
       invariant any rest: List<Move> { game.position.wins_with(moves[done..] + rest) }
       invariant game.position.breaths == from.breaths - if done == moves.size { 1 } else { 0 }
-      invariant if puzzle.hint_limit is not none and way.find(from) is some(at) {
+      invariant if puzzle.origin is :from_file(_) and way.find(from) is some(at) {
         game.position == way[at + done]
       }
 

@@ -84,8 +84,8 @@ test "after any wrong turn on any lake, a hint goes back as far as a plain searc
 test "off the known way, a hint with a limit is the same hint, or else can't tell" {
   moves = each("be e be", "be e be bs", "be e be e", "be e be bn e w")
   full = for_game(game_after(2, moves))
-  var hints = List.filled_by(40, limit => {
-    var game = Game.new([twelve.with_limit(2, limit)], 1)
+  var hints = List.filled_by(40, search_limit => {
+    var game = Game.new([twelve.with_limit(2, search_limit)], 1)
     for move in notation.parse_moves(moves) { game.play(move) }
     for_game(game)
   })
@@ -94,8 +94,8 @@ test "off the known way, a hint with a limit is the same hint, or else can't tel
   expect hints == [:cannot_tell, full]
 }
 
-fn limited_game(lake: BuiltIn, spare: Size, limit: Size) -> Game {
-  puzzle = twelve.with_limit(lake, limit)
+fn limited_game(lake: BuiltIn, spare: Size, search_limit: Size) -> Game {
+  puzzle = twelve.with_limit(lake, search_limit)
   Game.new([puzzle.with_breaths(puzzle.start.breaths + spare)], 1)
 }
 
@@ -114,20 +114,20 @@ fn hinted_way(take game: Game) -> List<Move> {
 test "hints win from the start, whatever the breaths and the limit" (
   lake: BuiltIn,
   spare: u8,
-  limit: u8,
+  search_limit: u8,
 ) {
-  expect following_hints_wins(limited_game(lake, spare, limit).puzzle)
+  expect following_hints_wins(limited_game(lake, spare, search_limit).puzzle)
 }
 
 // How many stops it takes to find that each of these is lost, from the last back. None if one
 // isn't.
 fn stops_to_rule_out(positions: [Position]) -> Size? {
-  var search = Solver.new(solver.max_stops)
+  var search = Solver.new(solver.default_search_limit)
   for position in reverse positions {
     if search.solve(position) is not none { return none }
   }
 
-  solver.max_stops - try search.stops_left
+  solver.default_search_limit - try search.stops_left
 }
 
 // Every list of one or two moves.
@@ -151,15 +151,16 @@ test "a hint that can find me stuck ever since I left the hints' way leads me ba
 
 // Takes each detour from each point of the hints' way, and returns how many were dead ends.
 fn expect_led_back(lake: BuiltIn, spare: Size) -> Int {
-  way = hinted_way(limited_game(lake, spare, solver.max_stops))
+  way = hinted_way(limited_game(lake, spare, solver.default_search_limit))
   var dead_ends = 0
   for followed in 0..way.size {
     for detour in detours() {
       moves = way[..followed] + detour
       astray = played(limited_game(lake, spare, 0), moves) catch _ { continue }
-      limit = stops_to_rule_out(astray.past[followed + 1..] + [astray.position]) else continue
+      search_limit =
+        stops_to_rule_out(astray.past[followed + 1..] + [astray.position]) else continue
       dead_ends += 1
-      expect for_game(played(limited_game(lake, spare, limit), moves)) == :undo(detour.size)
+      expect for_game(played(limited_game(lake, spare, search_limit), moves)) == :undo(detour.size)
     }
   }
 

@@ -23,7 +23,7 @@ type Draft {
 
 // Returns none if there are no lakes. Each is checked in full before the next is read, so that the
 // fault is always that of the first faulty lake.
-pub fn parse(contents: [u8], search_limit: Size = solver.max_stops) -> Lakes? {
+pub fn parse(contents: [u8], search_limit: Size = solver.default_search_limit) -> Lakes? {
   var lakes = List<Puzzle>(), current: Draft? = none, line = 0
   for raw in contents.split('\n') {
     line += 1

@@ -2,7 +2,7 @@ import ./twelve
 
 fn lakes_in(contents: [u8]) -> Lakes { parse(contents) else panic("the file has no lakes") }
 
-fn fault_in(contents: [u8], search_limit: Size = solver.max_stops) -> Text {
+fn fault_in(contents: [u8], search_limit: Size = solver.default_search_limit) -> Text {
   _ = parse(contents, search_limit) catch fault { return "{fault.line}: {fault.reason}" }
   "no fault"
 }
@@ -14,7 +14,7 @@ test "layout doesn't matter, and nor does the order of intro and breaths" {
     else panic("one lake was drawn")
   expect mill.name == "Mill Pond" and mill.intro == "Note: a  corner."
   expect mill.start == Position.from_picture("D ~ ~ ~\n# # # ~", 3)
-  expect mill.hint_limit == solver.max_stops
+  expect mill.search_limit() == solver.default_search_limit
 
   headings = "\u{feff}\r\n\t lake:Mill Pond \r\nbreaths:\t03\t\r\n \r\nintro:  Note: a  corner.\r\n"
   expect lakes_in("{headings}######\r\n # D~  ~ ~#\t\r\n\r\n####~#\r\n######\r\n######\r\n")
@@ -122,7 +122,7 @@ test "wherever a check gives up, its advice fits what the lake states" {
   stated = each("", "breaths: 3\n", "breaths: 4\n", "breaths: 99\n")
   advice = if stated.is_empty() { "adding a breaths: line" } else { "another number of breaths" }
   file = "lake: Tee\n{stated}###~###\nD~~~~~~\n###~###"
-  var answers = List.filled_by(100, limit => fault_in(file, limit))
+  var answers = List.filled_by(100, search_limit => fault_in(file, search_limit))
   answers.dedup()
   expect answers
     == ["1: Tee is too hard to check; try {advice}, or drawing less water", fault_in(file)]

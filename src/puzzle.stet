@@ -3,13 +3,18 @@ import ./notation
 import ./position { Move, Position, breaths_in, wins_with_its_breaths }
 import ./solver { Solver }
 
+// Any search of the twelve soon ends. One of a player's lake might not, so each hint and each
+// `with_breaths` has a limit there.
+pub type Origin = built_in | from_file(search_limit: Size)
+
 pub type Puzzle {
   pub readonly name: Text,
   pub readonly intro: Text,
   pub readonly start: Position,
-  pub readonly solution: List<Move>,  // The known way to win with the fewest breaths.
-  // How many stops a hint or `with_breaths` may try. The twelve have no limit.
-  pub readonly hint_limit: Size? = none,
+  // One way to win. There may be a way with fewer breaths, which replaces it if the player wins
+  // that way or `with_breaths` finds it.
+  pub readonly solution: List<Move>,
+  pub readonly origin: Origin,
 }
   // Each lake can be finished with the breaths given.
   claim @start.wins_with(@solution)
@@ -29,7 +34,7 @@ pub fn Puzzle.built_in(
   moves = notation.parse_moves(solution) catch _ { panic("a lake's solution is misspelled") }
   if start.is_won() { panic("a lake has no water") }
   if not start.is_won_by(moves) { panic("a lake's solution doesn't finish it") }
-  Puzzle { name, intro, start, solution: moves }
+  Puzzle { name, intro, start, solution: moves, origin: :built_in }
 }
 
 // One of the player's own lakes, with the solution that was found in checking it.
@@ -38,11 +43,18 @@ pub fn Puzzle.from_file(
   intro: Str,
   take start: Position,
   take solution: List<Move>,
-  hint_limit: Size,
+  search_limit: Size,
 ) -> Puzzle {
   proved require start.wins_with(solution) and not start.is_won()
 
-  Puzzle { name, intro, start, solution, hint_limit }
+  Puzzle { name, intro, start, solution, origin: :from_file(search_limit) }
+}
+
+pub fn Puzzle.search_limit(self) -> Size? {
+  match @origin {
+    :built_in => none
+    :from_file(search_limit) => search_limit
+  }
 }
 
 // Whether the two differ in nothing but their breaths and their solutions.
@@ -51,7 +63,7 @@ pub spec fn Puzzle.is_same_lake(self, other: Puzzle) -> Bool {
     and @intro == other.intro
     and @start.lake == other.start.lake
     and @start.dragon == other.start.dragon
-    and @hint_limit == other.hint_limit
+    and @origin == other.origin
 }
 
 // The position before each move of the solution, and then the one that it ends in.
@@ -91,9 +103,9 @@ pub fn Puzzle.with_breaths(self, breaths: Size) -> Puzzle {
     result.is_same_lake(self) and result.start.breaths == breaths
   }
 
-  // A number is never called too few unless it is, and only a lake with a limit can be too hard.
+  // A number is never called too few unless it is, and only a player's own lake can be too hard.
   claim if fails BreathsRefusal.too_few { @start.with_breaths(breaths).is_lost() }
-  claim if @hint_limit is none { never (fails BreathsRefusal.too_hard_to_check) }
+  claim if @origin is :built_in { never (fails BreathsRefusal.too_hard_to_check) }
 
   // As many as the lake has, or more, are never refused.
   claim if breaths >= @start.breaths { succeeds }
@@ -108,7 +120,7 @@ pub fn Puzzle.with_breaths(self, breaths: Size) -> Puzzle {
   proof wins_with_its_breaths(@start, start, @solution)
   if start.is_won_by(@solution) { return Puzzle { ..copy self, start } }
 
-  var solver = Solver.new(@hint_limit)
+  var solver = Solver.new(@search_limit())
   way = solver.solve(start) catch _ { fail BreathsRefusal.too_hard_to_check }
   solution = way else fail BreathsRefusal.too_few
   Puzzle { ..copy self, start, solution }

@@ -2,7 +2,7 @@ import ./twelve
 
 test "each of the twelve takes any breaths from its own up, built in or under a file's limit" {
   number = each(1..=twelve.all.size)
-  entry = each(twelve.numbered(number), twelve.with_limit(number, solver.max_stops))
+  entry = each(twelve.numbered(number), twelve.with_limit(number, solver.default_search_limit))
   for breaths in 1..entry.start.breaths { expect entry.with_breaths(breaths) fails :too_few }
   for breaths in entry.start.breaths..=99 {
     expect entry.with_breaths(breaths).start == entry.start.with_breaths(breaths)
@@ -10,9 +10,9 @@ test "each of the twelve takes any breaths from its own up, built in or under a 
 }
 
 // Two breaths will do, but the solution that it comes with takes three.
-fn long_reach(limit: Size) -> Puzzle {
+fn long_reach(search_limit: Size) -> Puzzle {
   known = Puzzle.built_in("Long Reach", "", 20, "be e be e be", "D . . ~ ~ ~ ~ ~ ~")
-  Puzzle.from_file(known.name, known.intro, known.start, known.solution, limit)
+  Puzzle.from_file(known.name, known.intro, known.start, known.solution, search_limit)
 }
 
 test "fewer breaths than the known solution takes are searched for" {

@@ -6,9 +6,10 @@ import ./position {
 
 part proofs/solver
 
-// How many stops may be tried in checking a player's lake, or in one hint on it. On the slowest
-// lakes of 10 by 10, that takes about three seconds.
-pub const max_stops = 1_500_000
+// How many stops may be tried on one of the player's own lakes: in checking it, in one hint, or in
+// one `breaths N`. On the slowest lakes of 10 by 10, that takes about three seconds. Only tests use
+// another limit.
+pub const default_search_limit = 1_500_000
 
 pub type LimitReached {}
 
@@ -24,7 +25,7 @@ pub type Solver {
     every end in ends { needs_more_than(lake, end.dragon, end.breaths) }
   }
 
-pub fn Solver.new(limit: Size? = none) -> Solver { Solver { stops_left: limit } }
+pub fn Solver.new(search_limit: Size? = none) -> Solver { Solver { stops_left: search_limit } }
 
 // A position that the dragon can slide to, and the slides that take it there.
 type Stop { position: Position, slides: List<Move> }

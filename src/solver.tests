@@ -83,7 +83,7 @@ test "no hint on a copy of the twelve lakes can reach the limit, whatever was pl
     seen.add(position)
   }
 
-  expect stops <= max_stops
+  expect stops <= default_search_limit
 }
 
 // Stops that slides connect. A search that fails from one of them remembers them all.
@@ -131,7 +131,7 @@ test "nor can a hint reach it with any other number of breaths" {
       if counts.any(spent => given - spent >= water) { stops += size }
     }
 
-    expect stops <= max_stops
+    expect stops <= default_search_limit
   }
 }
 

@@ -160,4 +160,4 @@ test "every lake starts as open water, but for the square under the dragon" {
   }
 }
 
-expect all.all(entry => entry.hint_limit is none)
+expect all.all(entry => entry.origin is :built_in)
