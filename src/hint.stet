@@ -8,7 +8,9 @@ pub type Hint = already_won | play(List<Move>) | undo(Int) | cannot_tell
 
 // Gives the moves up to the next breath, or else the fewest moves to take back. A hint that ended
 // on a slide could be reversed by the next one, but hints that each spend a breath reach the end.
-pub fn for_game(game: Game) -> Hint {
+pub fn for_game(game: Game, puzzle: Puzzle) -> Hint {
+  proved require game.start() == puzzle.start
+
   // A hint always comes, unless a lake has so many breaths that a call for each fills the stack, or
   // more water than an Int can count.
   claim never panics except ["deep recursion", prelude.Slice.sum]
@@ -17,7 +19,7 @@ pub fn for_game(game: Game) -> Hint {
   claim (result is :already_won) == game.position.is_won()
 
   // It can always tell, except on a lake whose hints have a limit.
-  claim if game.puzzle.origin is :built_in { result is not :cannot_tell }
+  claim if puzzle.origin is :built_in { result is not :cannot_tell }
 
   // If it can tell, it says that it can't be done exactly when no moves can win.
   claim if result is not :cannot_tell { (result is :undo(_)) == game.position.is_lost() }
@@ -39,21 +41,21 @@ pub fn for_game(game: Game) -> Hint {
   }
 
   // Where there's a limit, a hint on the known way gives that way's next moves.
-  claim if game.puzzle.origin is :from_file(_)
+  claim if puzzle.origin is :from_file(_)
       and not game.position.is_won()
-      and game.puzzle.known_way().find(game.position) is some(at) {
-    result is :play(moves) and moves.is_prefix_of(game.puzzle.solution[at..])
+      and puzzle.known_way().find(game.position) is some(at) {
+    result is :play(moves) and moves.is_prefix_of(puzzle.solution[at..])
   }
 
   if game.position.is_won() { return :already_won }
 
   // A search with a limit might give up, so there hints keep to the solution that's known.
-  known_way = game.puzzle.known_way()
-  if game.puzzle.origin is :from_file(_) and known_way.find(game.position) is some(at) {
-    return :play(up_to_first_breath(game.position, game.puzzle.solution[at..]))
+  known_way = puzzle.known_way()
+  if puzzle.origin is :from_file(_) and known_way.find(game.position) is some(at) {
+    return :play(up_to_first_breath(game.position, puzzle.solution[at..]))
   }
 
-  var solver = Solver.new(game.puzzle.search_limit())
+  var solver = Solver.new(puzzle.search_limit())
   way = solver.solve(game.position) catch _ { return :cannot_tell }
   if way is some(moves) { return :play(up_to_first_breath(game.position, moves)) }
 
@@ -70,7 +72,7 @@ pub fn for_game(game: Game) -> Hint {
   // This is never reached.
   prove false by {
     // The game began at a start that has a solution, even if the player set its breaths.
-    can_be_finished(game.puzzle)
+    can_be_finished(puzzle)
   }
 
   panic("every lake can be finished from its start")
@@ -95,10 +97,10 @@ pub fn following_hints_wins(puzzle: Puzzle) -> Bool {
   claim terminates
 
   way = puzzle.known_way()
-  var game = Game.new([puzzle], 1)
-  while for_game(game) is :play(moves) {
+  var game = Game.new(puzzle.start)
+  while for_game(game, puzzle) is :play(moves) {
     // The game can still be won, and under a limit it's still on the known way.
-    invariant game.puzzle == puzzle and not game.position.is_lost()
+    invariant game.start() == puzzle.start and not game.position.is_lost()
     invariant if puzzle.origin is :from_file(_) { way.has(game.position) }
     decreases game.position.breaths
 

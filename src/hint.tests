@@ -3,22 +3,32 @@ import ./notation
 import ./plain_search { can_be_won }
 import ./twelve { BuiltIn }
 
-fn played(take game: Game, moves: [Move]) -> Game {
+fn played(puzzle: Puzzle, moves: [Move]) -> Game {
+  var game = Game.new(puzzle.start)
   for move in moves { game.play(move) }
   game
 }
 
-fn game_after(lake: BuiltIn, moves: Str) -> Game {
-  played(Game.new(twelve.all, lake), notation.parse_moves(moves))
+fn hint_after(puzzle: Puzzle, moves: Str) -> Hint {
+  for_game(played(puzzle, notation.parse_moves(moves)), puzzle)
 }
 
-expect for_game(game_after(1, "be")) == :play([:slide(:east), :breathe(:south)])
-expect for_game(game_after(1, "be e bs s bw")) == :already_won
+fn with_spare(puzzle: Puzzle, spare: Size) -> Puzzle {
+  puzzle.with_breaths(puzzle.start.breaths + spare)
+}
+
+fn limited(lake: BuiltIn, spare: Size, search_limit: Size) -> Puzzle {
+  with_spare(twelve.with_limit(lake, search_limit), spare)
+}
+
+expect hint_after(twelve.numbered(1), "be") == :play([:slide(:east), :breathe(:south)])
+expect hint_after(twelve.numbered(1), "be e bs s bw") == :already_won
 
 test "a hint goes back to just before the dragon left a stop whose brake was gone" {
-  expect for_game(game_after(2, "be e be")) == :play([:breathe(:north)])
-  expect for_game(game_after(2, "be e be e")) == :undo(1)
-  expect for_game(game_after(2, "be e be bn e w")) == :undo(2)
+  crossing = twelve.numbered(2)
+  expect hint_after(crossing, "be e be") == :play([:breathe(:north)])
+  expect hint_after(crossing, "be e be e") == :undo(1)
+  expect hint_after(crossing, "be e be bn e w") == :undo(2)
 }
 
 test "after any play, hints finish the lake with one undo at most" (
@@ -27,35 +37,34 @@ test "after any play, hints finish the lake with one undo at most" (
 ) {
   set_time_limit(120s)
 
-  expect_hints_finish(Game.new(twelve.all, lake), moves)
+  expect_hints_finish(twelve.numbered(lake), moves)
 }
 
 test "hints do the same with breaths to spare" (lake: BuiltIn, spare: u8, moves: List<Move>) {
   set_time_limit(120s)
 
-  puzzle = twelve.numbered(lake)
-  expect_hints_finish(Game.new([puzzle.with_breaths(puzzle.start.breaths + spare)], 1), moves)
+  expect_hints_finish(with_spare(twelve.numbered(lake), spare), moves)
 }
 
-fn expect_hints_finish(take game: Game, moves: [Move]) {
+fn expect_hints_finish(puzzle: Puzzle, moves: [Move]) {
+  var game = Game.new(puzzle.start)
   for move in moves {
     game.play(move) catch _ {}
   }
 
-  if for_game(game) is :undo(count) { game.undo(count) }
+  if for_game(game, puzzle) is :undo(count) { game.undo(count) }
 
   while not game.position.is_won() {
     breaths = game.position.breaths
-    :play(advised) = for_game(game) else panic("a hint led to a dead end")
+    :play(advised) = for_game(game, puzzle) else panic("a hint led to a dead end")
     for move in advised { game.play(move) }
     expect game.position.breaths == breaths - 1
   }
 }
 
 // Follows a lake's solution for `count` moves, and then breathes and slides the given way.
-fn game_astray(lake: BuiltIn, count: Int, direction: Direction) -> Game {
-  var game = Game.new(twelve.all, lake)
-  for move in twelve.numbered(lake).solution[..count] { game.play(move) }
+fn game_astray(puzzle: Puzzle, count: Int, direction: Direction) -> Game {
+  var game = played(puzzle, puzzle.solution[..count])
   game.play(:breathe(direction))
   game.play(:slide(direction)) catch _ {}
   game
@@ -63,11 +72,12 @@ fn game_astray(lake: BuiltIn, count: Int, direction: Direction) -> Game {
 
 test "after any wrong turn on any lake, a hint goes back as far as a plain search does" {
   lake: BuiltIn = each(1..=twelve.all.size)
+  puzzle = twelve.numbered(lake)
   var dead_ends = 0
-  for count in 0..twelve.numbered(lake).solution.size {
+  for count in 0..puzzle.solution.size {
     for direction in Direction.all {
-      game = game_astray(lake, count, direction) catch _ { continue }
-      if for_game(game) is :undo(moves_back) {
+      game = game_astray(puzzle, count, direction) catch _ { continue }
+      if for_game(game, puzzle) is :undo(moves_back) {
         dead_ends += 1
         history = game.past + [game.position]
         expect history.find_last_where(earlier => can_be_won(earlier))
@@ -83,26 +93,18 @@ test "after any wrong turn on any lake, a hint goes back as far as a plain searc
 
 test "off the known way, a hint with a limit is the same hint, or else can't tell" {
   moves = each("be e be", "be e be bs", "be e be e", "be e be bn e w")
-  full = for_game(game_after(2, moves))
-  var hints = List.filled_by(40, search_limit => {
-    var game = Game.new([twelve.with_limit(2, search_limit)], 1)
-    for move in notation.parse_moves(moves) { game.play(move) }
-    for_game(game)
-  })
+  full = hint_after(twelve.numbered(2), moves)
+  var hints =
+    List.filled_by(40, search_limit => { hint_after(twelve.with_limit(2, search_limit), moves) })
 
   hints.dedup()
   expect hints == [:cannot_tell, full]
 }
 
-fn limited_game(lake: BuiltIn, spare: Size, search_limit: Size) -> Game {
-  puzzle = twelve.with_limit(lake, search_limit)
-  Game.new([puzzle.with_breaths(puzzle.start.breaths + spare)], 1)
-}
-
-// All the moves that the hints give from here to a win.
-fn hinted_way(take game: Game) -> List<Move> {
-  var way = List<Move>()
-  while for_game(game) is :play(advised) {
+// All the moves that the hints give from the start to a win.
+fn hinted_way(puzzle: Puzzle) -> List<Move> {
+  var game = Game.new(puzzle.start), way = List<Move>()
+  while for_game(game, puzzle) is :play(advised) {
     for move in advised { game.play(move) }
     way.append(advised)
   }
@@ -116,7 +118,7 @@ test "hints win from the start, whatever the breaths and the limit" (
   spare: u8,
   search_limit: u8,
 ) {
-  expect following_hints_wins(limited_game(lake, spare, search_limit).puzzle)
+  expect following_hints_wins(limited(lake, spare, search_limit))
 }
 
 // How many stops it takes to find that each of these is lost, from the last back. None if one
@@ -151,16 +153,17 @@ test "a hint that can find me stuck ever since I left the hints' way leads me ba
 
 // Takes each detour from each point of the hints' way, and returns how many were dead ends.
 fn expect_led_back(lake: BuiltIn, spare: Size) -> Int {
-  way = hinted_way(limited_game(lake, spare, solver.default_search_limit))
+  way = hinted_way(limited(lake, spare, solver.default_search_limit))
   var dead_ends = 0
   for followed in 0..way.size {
     for detour in detours() {
       moves = way[..followed] + detour
-      astray = played(limited_game(lake, spare, 0), moves) catch _ { continue }
+      astray = played(limited(lake, spare, 0), moves) catch _ { continue }
       search_limit =
         stops_to_rule_out(astray.past[followed + 1..] + [astray.position]) else continue
       dead_ends += 1
-      expect for_game(played(limited_game(lake, spare, search_limit), moves)) == :undo(detour.size)
+      puzzle = limited(lake, spare, search_limit)
+      expect for_game(played(puzzle, moves), puzzle) == :undo(detour.size)
     }
   }
 
@@ -171,8 +174,7 @@ test "on the twelve, a hint is the search's first way, with any breaths" (
   lake: BuiltIn,
   spare: u8,
 ) {
-  entry = twelve.numbered(lake)
-  game = Game.new([entry.with_breaths(entry.start.breaths + spare)], 1)
+  puzzle = with_spare(twelve.numbered(lake), spare)
   var search = Solver.new()
-  expect search.solve(game.position) == hinted_way(game)
+  expect search.solve(puzzle.start) == hinted_way(puzzle)
 }

@@ -1,4 +1,5 @@
 // A lake that's ready to play: its name, its start and a way to win it.
+import ./game { Game }
 import ./notation
 import ./position { Move, Position, breaths_in, wins_with_its_breaths }
 import ./solver { Solver }
@@ -11,8 +12,8 @@ pub type Puzzle {
   pub readonly name: Text,
   pub readonly intro: Text,
   pub readonly start: Position,
-  // One way to win. There may be a way with fewer breaths, which replaces it if the player wins
-  // that way or `with_breaths` finds it.
+  // One way to win. There may be a way with fewer breaths, which replaces it if `remember_win`
+  // or `with_breaths` comes across it.
   pub readonly solution: List<Move>,
   pub readonly origin: Origin,
 }
@@ -89,10 +90,17 @@ pub fn Puzzle.known_way(self) -> List<Position> {
   way
 }
 
-pub fn Puzzle.with_solution(self, take solution: List<Move>) -> Puzzle {
-  proved require @start.wins_with(solution)
+// Makes this win the lake's solution, if it took fewer breaths than the one that's known.
+pub fn Puzzle.remember_win(edit self, game: Game) {
+  proved require game.start() == @start and game.position.is_won()
+  claim @is_same_lake(old self) and @start == old @start
+  claim breaths_in(@solution)
+    == min(breaths_in(old @solution), @start.breaths - game.position.breaths)
 
-  Puzzle { ..copy self, solution }
+  used = @start.breaths - game.position.breaths
+  if used < @solution.count(move => move is :breathe(_)) {
+    @solution = solver.retrace(game.past, game.position)
+  }
 }
 
 pub type BreathsRefusal = too_few | too_hard_to_check

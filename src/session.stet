@@ -7,20 +7,22 @@ import ./hint
 import ./notation { NotationError }
 import ./picture
 import ./position { Move, Position, breaths_in }
+import ./puzzle { Puzzle }
 import ./words
 
 pub type Session {
   lakes: Lakes,
-  game: Game,
+  number: Number,  // The lake in play.
+  game: Game,      // The moves that have been made on it.
   palette: ColorSupport,
   glazed: Set<Number> = Set(),  // The lakes that have been won since the program started.
   pub readonly has_quit: Bool = false,
 }
-  // The game is on one of these lakes, under its own number, and only they are ever marked.
-  claim @game.number <= @lakes.size and @game.puzzle == @lakes[@game.number - 1]
+  // The game began at the start of one of these lakes, and only they are ever marked.
+  claim @number <= @lakes.size and @game.start() == @lakes[@number - 1].start
   claim every lake in @glazed { lake <= @lakes.size }
 
-  // The lakes stay the same but for their breaths. `reply` says when those change.
+  // Only a lake's breaths and its solution can change. `reply` says when they do.
   claim every pub method {
     @lakes.size == (old @lakes).size
       and every at, puzzle in @lakes { puzzle.is_same_lake((old @lakes)[at]) }
@@ -28,14 +30,14 @@ pub type Session {
 
   // A win is never left unmarked, even one that an undo could bring back.
   claim if @game.position.is_won() or any earlier in @game.past { earlier.is_won() } {
-    @glazed.has(@game.number)
+    @glazed.has(@number)
   }
 
   // A lake is only marked while it's in play and won, and no mark is ever lost.
   claim every pub method {
     every lake: Number {
       @glazed.has(lake)
-        == ((old @glazed).has(lake) or (lake == @game.number and @game.position.is_won()))
+        == ((old @glazed).has(lake) or (lake == @number and @game.position.is_won()))
     }
   }
 
@@ -43,7 +45,7 @@ pub type Session {
   // because `Puzzle.with_breaths` takes as many as the lake's solution does, which are no more than
   // a win used, and never rise.
   claim if @game.position.is_won() {
-    breaths_in(@game.puzzle.solution) <= @game.puzzle.start.breaths - @game.position.breaths
+    breaths_in(@lakes[@number - 1].solution) <= @game.start().breaths - @game.position.breaths
   }
 
   claim every pub method {
@@ -58,13 +60,21 @@ pub fn Session.new(
   palette: ColorSupport = :plain,
 ) -> Session {
   require first_lake <= lakes.size
-  claim result.lakes == lakes and result.game.is_start_of(lakes, first_lake)
+  claim result.lakes == lakes and result.is_at_start_of(first_lake)
   claim result.glazed.is_empty() and not result.has_quit
 
-  Session { game: Game.new(lakes, first_lake), lakes, palette }
+  Session { game: Game.new(lakes[first_lake - 1].start), lakes, number: first_lake, palette }
 }
 
+fn Session.puzzle(self) -> read Puzzle { @lakes[@number - 1] }
+
 pub fn Session.opening(self) -> Text { "{words.welcome}\n\n{words.help}\n\n{@overview()}" }
+
+// Whether that lake is in play with its own squares, dragon and breaths, and no move to take back.
+spec fn Session.is_at_start_of(self, lake: Number) -> Bool {
+  puzzle = @lakes.get(lake - 1) else return false
+  @number == lake and @game.position == puzzle.start and @game.past.is_empty()
+}
 
 // The position that these moves start from, and each one that they reach before any is refused.
 spec fn trail(from: Position, moves: [Move]) -> [Position] {
@@ -87,7 +97,7 @@ spec fn is_next(from: Number, to: Number, last: Number, glazed: Set<Number>) -> 
 // Whether the lakes are as they were, apart from the solution of one that's in play and won.
 spec fn Session.keeps_lakes_but_for_a_win(self, before: Lakes) -> Bool {
   @lakes.size == before.size and every at, puzzle in @lakes {
-    if at == @game.number - 1 and @game.position.is_won() {
+    if at == @number - 1 and @game.position.is_won() {
       puzzle.is_same_lake(before[at]) and puzzle.start == before[at].start
     } else {
       puzzle == before[at]
@@ -113,28 +123,26 @@ pub fn Session.reply(edit self, line: Str) -> Text {
 
   // A line's moves are played in order up to the first refusal, and each can be taken back.
   claim if command.parse(line, last) returns :moves(moves) {
-    @game.number == was.number and @game.history() == was.past + trail(was.position, moves)
+    @number == old @number and @game.history() == was.past + trail(was.position, moves)
   }
 
   // Undo takes back just that many moves, or none if there aren't that many.
   claim if command.parse(line, last) returns :undo(count) {
     if count <= was.past.size {
-      @game.number == was.number and @game.history() == was.past[..=was.past.size - count]
+      @number == old @number and @game.history() == was.past[..=was.past.size - count]
     } else {
       identical(self, old self)
     }
   }
 
   // Restarting or choosing a lake gives that lake's own start and breaths.
-  claim if command.parse(line, last) returns :restart { @game.is_start_of(@lakes, was.number) }
-  claim if command.parse(line, last) returns :go_to_lake(number) {
-    @game.is_start_of(@lakes, number)
-  }
+  claim if command.parse(line, last) returns :restart { @is_at_start_of(old @number) }
+  claim if command.parse(line, last) returns :go_to_lake(number) { @is_at_start_of(number) }
 
   // Setting the breaths begins this lake again with that many, or else changes nothing.
   claim if command.parse(line, last) returns :set_breaths(count) {
-    if was.puzzle.with_breaths(count) returns _ {
-      @game.is_start_of(@lakes, was.number) and @game.position.breaths == count
+    if (old self).puzzle().with_breaths(count) returns _ {
+      @is_at_start_of(old @number) and @game.position.breaths == count
     } else {
       identical(self, old self)
     }
@@ -143,7 +151,7 @@ pub fn Session.reply(edit self, line: Str) -> Text {
   // It never changes any other lake, or which lakes are glazed.
   claim if command.parse(line, last) returns :set_breaths(_) {
     identical(@glazed, old @glazed) and every at, puzzle in @lakes {
-      if at != was.number - 1 { puzzle == (old @lakes)[at] }
+      if at != old @number - 1 { puzzle == (old @lakes)[at] }
     }
   }
 
@@ -157,23 +165,30 @@ pub fn Session.reply(edit self, line: Str) -> Text {
 
   // Next starts the nearest other lake that isn't glazed. If there's none, it changes nothing.
   claim if command.parse(line, last) returns :next_lake {
-    if every lake in 1..=last { lake == was.number or @glazed.has(lake) } {
+    if every lake in 1..=last { lake == old @number or @glazed.has(lake) } {
       identical(self, old self)
     } else {
-      @game.is_start_of(@lakes, @game.number) and is_next(was.number, @game.number, last, @glazed)
+      @is_at_start_of(@number) and is_next(old @number, @number, last, @glazed)
     }
   }
 
   // A look shows the game as it now is, and so does every line that changes it.
-  claim if command.parse(line, last) returns :look or @game != was { result.ends_with(@view()) }
+  claim if command.parse(line, last) returns :look
+      or @game != was
+      or @number != old @number
+      or @lakes != old @lakes {
+    result.ends_with(@view())
+  }
 
   // The list is made from the same lakes that a restart and the status line go by.
   claim if command.parse(line, last) returns :list_lakes {
-    result == words.lake_list(@lakes, @game.number, @glazed)
+    result == words.lake_list(@lakes, @number, @glazed)
   }
 
   // A hint is about the game as it now is.
-  claim if command.parse(line, last) returns :hint { result == words.advice(hint.for_game(@game)) }
+  claim if command.parse(line, last) returns :hint {
+    result == words.advice(hint.for_game(@game, @puzzle()))
+  }
 
   // Only quit ends the session.
   claim if command.parse(line, last) returns asked {
@@ -186,7 +201,7 @@ pub fn Session.reply(edit self, line: Str) -> Text {
   // No line of a single character ends the game or loses more than one move.
   claim if line.char_count() == 1 {
     @has_quit == old @has_quit
-      and @game.number == was.number
+      and @number == old @number
       and @game.history().size >= was.past.size
       and @game.history()[..was.past.size] == was.past
   }
@@ -202,12 +217,12 @@ pub fn Session.reply(edit self, line: Str) -> Text {
   match asked {
     :moves(moves) => @play(moves)
     :undo(count) => @undo(count)
-    :restart => @begin(@game.number)
+    :restart => @begin(@number)
     :set_breaths(breaths) => @set_breaths(breaths)
-    :hint => words.advice(hint.for_game(@game))
+    :hint => words.advice(hint.for_game(@game, @puzzle()))
     :next_lake => @begin_next()
     :go_to_lake(number) => @begin(number)
-    :list_lakes => words.lake_list(@lakes, @game.number, @glazed)
+    :list_lakes => words.lake_list(@lakes, @number, @glazed)
     :look => @overview()
     :help => words.help
     :quit => {
@@ -226,7 +241,7 @@ fn Session.play(edit self, moves: [Move]) -> Text {
 
   var story = List<Text>()
   for at, move in moves {
-    invariant @game.number == (old @game).number
+    invariant @number == old @number
     invariant @game.past + trail(@game.position, moves[at..]) == planned
 
     before = copy @game.position
@@ -239,9 +254,8 @@ fn Session.play(edit self, moves: [Move]) -> Text {
   }
 
   if @game.position.is_won() {
-    @glazed.add(@game.number)
-    @game.remember_win()
-    @lakes[@game.number - 1] = @game.puzzle
+    @glazed.add(@number)
+    @lakes[@number - 1].remember_win(@game)
   }
 
   skipped = moves.size - story.size
@@ -252,7 +266,7 @@ fn Session.play(edit self, moves: [Move]) -> Text {
 fn Session.undo(edit self, count: Count) -> Text {
   spec was = old @game
   claim if count <= was.past.size {
-    @game.number == was.number
+    @number == old @number
       and @game.history() == was.past[..=was.past.size - count]
       and result.ends_with(@view())
   } else {
@@ -264,49 +278,54 @@ fn Session.undo(edit self, count: Count) -> Text {
   @with_lake(words.moves_undone(count))
 }
 
-fn Session.begin(edit self, lake: Number) -> Text {
-  @game = Game.new(@lakes, lake)
+// Begins a game on this lake. If `changed` is given, it first takes the lake's place, so that a
+// lake's start never changes under a game.
+fn Session.begin(edit self, lake: Number, take changed: Puzzle? = none) -> Text {
+  claim @is_at_start_of(lake)
+  claim if changed is none { identical(@lakes, old @lakes) }
+
+  if take changed is some(puzzle) { @lakes[lake - 1] = puzzle }
+  @number = lake
+  @game = Game.new(@lakes[lake - 1].start)
   @overview()
 }
 
 fn Session.set_breaths(edit self, breaths: Breaths) -> Text {
-  spec was = old @game
-  claim if was.puzzle.with_breaths(breaths) returns changed {
-    @lakes == (old @lakes).with_item_at(was.number - 1, changed)
-      and @game.is_start_of(@lakes, was.number)
+  claim if (old self).puzzle().with_breaths(breaths) returns changed {
+    @lakes == (old @lakes).with_item_at(old @number - 1, changed)
+      and @is_at_start_of(old @number)
       and result.ends_with(@view())
   } else {
     identical(self, old self)
   }
 
-  puzzle = @game.puzzle.with_breaths(breaths) catch refusal {
-    return words.breaths_refused(@game.puzzle.name, breaths, refusal)
+  changed = @puzzle().with_breaths(breaths) catch refusal {
+    return words.breaths_refused(@puzzle().name, breaths, refusal)
   }
 
-  @lakes[@game.number - 1] = puzzle
-  @game = Game.new(@lakes, @game.number)
-  @overview()
+  @begin(@number, changed)
 }
 
 // Goes on to the next lake that isn't glazed, coming round to any that were passed over.
 fn Session.begin_next(edit self) -> Text {
-  spec from = (old @game).number
+  spec from = old @number
+  claim identical(@lakes, old @lakes)
   claim if every lake in 1..=@lakes.size { lake == from or @glazed.has(lake) } {
     identical(self, old self)
   } else {
-    @game.is_start_of(@lakes, @game.number)
-      and is_next(from, @game.number, @lakes.size, @glazed)
+    @is_at_start_of(@number)
+      and is_next(from, @number, @lakes.size, @glazed)
       and result.ends_with(@view())
   }
 
   for step in 1..@lakes.size {
     invariant every passed in 1..=@lakes.size {
-      if 0 < passed - @game.number < step or passed + @lakes.size - @game.number < step {
+      if 0 < passed - @number < step or passed + @lakes.size - @number < step {
         @glazed.has(passed)
       }
     }
 
-    lake = (@game.number - 1 + step) % @lakes.size + 1
+    lake = (@number - 1 + step) % @lakes.size + 1
     if not @glazed.has(lake) { return @begin(lake) }
   }
 
@@ -328,7 +347,7 @@ fn Session.is_all_glazed(self) -> Bool {
   @glazed.size == @lakes.size
 }
 
-fn Session.overview(self) -> Text { @with_lake(words.heading(@game, @lakes.size)) }
+fn Session.overview(self) -> Text { @with_lake(words.heading(@puzzle(), @number, @lakes.size)) }
 
 fn Session.with_lake(self, message: Str) -> Text {
   claim result.ends_with(@view())
@@ -338,8 +357,8 @@ fn Session.with_lake(self, message: Str) -> Text {
 
 // The drawing and the status line, and after a win, what comes next.
 fn Session.view(self) -> Text {
-  spec shown =
-    "{picture.draw(@game.position.lake, @game.position.dragon, @palette)}\n\n{words.status(@game)}"
+  spec drawn = picture.draw(@game.position.lake, @game.position.dragon, @palette)
+  spec shown = "{drawn}\n\n{words.status(@game, @puzzle().name)}"
   claim result.starts_with(shown)
 
   // Morning follows them exactly when this lake is won and no other is left.
@@ -347,7 +366,7 @@ fn Session.view(self) -> Text {
     == (@game.position.is_won() and every lake in 1..=@lakes.size { @glazed.has(lake) })
 
   drawing = picture.draw(@game.position.lake, @game.position.dragon, @palette)
-  var view = "{drawing}\n\n{words.status(@game)}"
+  var view = "{drawing}\n\n{words.status(@game, @puzzle().name)}"
   if @game.position.is_won() {
     view.add(if @is_all_glazed() { "\n\n{words.morning}" } else { " {words.go_on}" })
   }

@@ -172,12 +172,12 @@ test "next passes over glazed lakes, and comes round to the first" {
 test "morning comes only when every lake is glazed, whichever is the last" {
   var session = Session.new(twelve.all, each(1..=twelve.all.size))
   for _ in 1..twelve.all.size {
-    expect session.reply(solution_of(session.game.number)).ends_with(words.go_on)
+    expect session.reply(solution_of(session.number)).ends_with(words.go_on)
     _ = session.reply("next")
   }
 
   expect session.reply("next") == words.last_lake
-  expect session.reply(solution_of(session.game.number)).ends_with(words.morning)
+  expect session.reply(solution_of(session.number)).ends_with(words.morning)
   expect session.reply("next") == words.morning
 }
 
@@ -436,7 +436,7 @@ test "a lake takes any breaths that I've won it with, and hints then win it" (er
     })
 
     game = session.game
-    edit fewest = enough[game.number - 1]
+    edit fewest = enough[session.number - 1]
     if game.position.is_won() {
       fewest = min(fewest, game.past[0].breaths - game.position.breaths)
     }

@@ -6,7 +6,7 @@ import ./hint { Hint }
 import ./lake { Square }
 import ./notation { NotationError }
 import ./position { Move, Position, Refusal }
-import ./puzzle { BreathsRefusal }
+import ./puzzle { BreathsRefusal, Puzzle }
 
 pub const welcome = """
   THE DRAGON GLAZES THE LAKE
@@ -58,12 +58,12 @@ pub fn lake_list(lakes: Lakes, current: Number, glazed: Set<Number>) -> Text {
   lines.join("\n")
 }
 
-pub fn heading(game: Game, lake_count: Number) -> Text {
-  title = "Lake {game.number} of {lake_count}: {game.puzzle.name}"
-  if game.puzzle.intro.is_empty() { title } else { "{title}\n{game.puzzle.intro}" }
+pub fn heading(puzzle: Puzzle, number: Number, lake_count: Number) -> Text {
+  title = "Lake {number} of {lake_count}: {puzzle.name}"
+  if puzzle.intro.is_empty() { title } else { "{title}\n{puzzle.intro}" }
 }
 
-pub fn status(game: Game) -> Text {
+pub fn status(game: Game, name: Str) -> Text {
   // It gives the true breaths left, breaths at the start and count of water.
   spec given = game.history()[0].breaths
   spec water = game.position.lake.water_count()
@@ -75,9 +75,9 @@ pub fn status(game: Game) -> Text {
   claim (result == true_counts) == (water > 0 and game.position.breaths > 0)
 
   position = game.position
-  counts = "Breaths left: {position.breaths} of {game.puzzle.start.breaths}. Water left: {position.lake.water_left()}."
+  counts = "Breaths left: {position.breaths} of {game.start().breaths}. Water left: {position.lake.water_left()}."
   if position.is_won() {
-    "{counts}\n{game.puzzle.name} is glazed from bank to bank!"
+    "{counts}\n{name} is glazed from bank to bank!"
   } else if position.breaths == 0 {
     "{counts}\nThe dragon is out of breath, with water still open. Type undo, restart or hint."
   } else {
