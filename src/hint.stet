@@ -18,7 +18,7 @@ pub fn for_game(game: Game, puzzle: Puzzle) -> Hint {
 
   claim (result is :already_won) == game.position.is_won()
 
-  // It can always tell, except on a lake whose hints have a limit.
+  // It can always tell, except on one of the player's own lakes.
   claim if puzzle.origin is :built_in { result is not :cannot_tell }
 
   // If it can tell, it says that it can't be done exactly when no moves can win.
@@ -40,7 +40,7 @@ pub fn for_game(game: Game, puzzle: Puzzle) -> Hint {
     moves.find_where(move => move is :breathe(_)) == moves.size - 1
   }
 
-  // Where there's a limit, a hint on the known way gives that way's next moves.
+  // On the player's own lakes, a hint on the known way gives that way's next moves.
   claim if puzzle.origin is :from_file(_)
       and not game.position.is_won()
       and puzzle.known_way().find(game.position) is some(at) {
@@ -49,33 +49,63 @@ pub fn for_game(game: Game, puzzle: Puzzle) -> Hint {
 
   if game.position.is_won() { return :already_won }
 
-  // A search with a limit might give up, so there hints keep to the solution that's known.
-  known_way = puzzle.known_way()
-  if puzzle.origin is :from_file(_) and known_way.find(game.position) is some(at) {
-    return :play(up_to_first_breath(game.position, puzzle.solution[at..]))
-  }
-
-  var solver = Solver.new(puzzle.search_limit())
-  way = solver.solve(game.position) catch _ { return :cannot_tell }
+  var guide = Guide.new(puzzle)
+  way = guide.look_ahead(game.position) catch _ { return :cannot_tell }
   if way is some(moves) { return :play(up_to_first_breath(game.position, moves)) }
 
-  known_wins = Set.of(known_way)
+  count = guide.look_back(game) catch _ { return :cannot_tell }
+  :undo(count)
+}
+
+// Finds ways to win for one hint, whose searches share the lake's limit.
+type Guide { puzzle: read Puzzle, known_way: List<Position>, solver: Solver }
+  claim @known_way.size == @puzzle.solution.size + 1
+  claim every at, position in @known_way { position.wins_with(@puzzle.solution[at..]) }
+  claim if @puzzle.origin is :built_in { @solver.stops_left is none }
+
+fn Guide.new(puzzle: Puzzle) -> Guide {
+  Guide { puzzle, known_way: puzzle.known_way(), solver: Solver.new(puzzle.search_limit()) }
+}
+
+// Returns the way to win that a hint should give from here, or none if there's no way.
+fn Guide.look_ahead(edit self, position: Position) -> List<Move>? {
+  match @puzzle.origin {
+    // A search might give up, so hints keep to the known way for as long as the player does.
+    :from_file(_) => @recall_or_search(position)
+
+    // A search never gives up on the twelve, and takes the fewest slides to each breath. Their
+    // written solutions are only checked to win, and often go another way than the search does.
+    :built_in => @solver.solve(position)
+  }
+}
+
+// Returns the fewest moves to take back for a game that's lost to be winnable again.
+fn Guide.look_back(edit self, game: Game) -> Int {
+  proved require game.start() == @puzzle.start and game.position.is_lost()
+
   for index, earlier in reverse game.past {
     // Every later position is lost, so the first that isn't takes back the fewest moves.
     invariant every later in index..game.past.size { game.past[later].is_lost() }
 
-    if known_wins.has(earlier) { return :undo(game.past.size - index) }
-    earlier_way = solver.solve(earlier) catch _ { return :cannot_tell }
-    if earlier_way is not none { return :undo(game.past.size - index) }
+    // Any way will do here, so the known one saves a search on the twelve too.
+    if @recall_or_search(earlier) is not none { return game.past.size - index }
   }
 
   // This is never reached.
   prove false by {
     // The game began at a start that has a solution, even if the player set its breaths.
-    can_be_finished(puzzle)
+    can_be_finished(@puzzle)
   }
 
   panic("every lake can be finished from its start")
+}
+
+// Returns the rest of the known way if this position is on it, and otherwise searches for a way.
+fn Guide.recall_or_search(edit self, position: Position) -> List<Move>? {
+  // Looking back may ask this of a great many positions, and breaths are quick to compare.
+  found = @known_way.find_where(known => known.breaths == position.breaths and known == position)
+  if found is some(at) { return copy @puzzle.solution[at..] }
+  @solver.solve(position)
 }
 
 fn up_to_first_breath(position: Position, moves: [Move]) -> List<Move> {
@@ -99,7 +129,7 @@ pub fn following_hints_wins(puzzle: Puzzle) -> Bool {
   way = puzzle.known_way()
   var game = Game.new(puzzle.start)
   while for_game(game, puzzle) is :play(moves) {
-    // The game can still be won, and under a limit it's still on the known way.
+    // The game can still be won, and on a player's own lake it's still on the known way.
     invariant game.start() == puzzle.start and not game.position.is_lost()
     invariant if puzzle.origin is :from_file(_) { way.has(game.position) }
     decreases game.position.breaths
