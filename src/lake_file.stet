@@ -30,19 +30,19 @@ pub fn parse(contents: [u8], search_limit: Size = solver.default_search_limit) -
     bytes = trim_line(raw)
     if bytes.is_empty() { continue }
 
-    if bytes.starts_with("lake:") and current is some(draft) {
-      lakes.push(draft.to_puzzle(search_limit))
-    }
+    // Each kind of line is decoded before anything else about it is checked.
+    if bytes.strip_prefix("lake:") is some(rest) {
+      // This ends the lake above, whose fault comes first even if this line isn't text.
+      if current is some(draft) { lakes.push(draft.to_puzzle(search_limit)) }
 
-    // This comes before any other fault of the line's own.
-    text = decode(line, bytes)
-    if text.strip_prefix("lake:") is some(name) {
+      name = decode(line, rest).trim_chars(blanks)
       if lakes.size == max_lakes {
         fail Fault { line, reason: "a file holds at most {max_lakes} lakes" }
       }
 
-      current = Draft.new(line, name.trim_chars(blanks))
+      current = Draft.new(line, name)
     } else {
+      text = decode(line, bytes)
       edit draft = current else fail Fault { line, reason: "begin a lake with lake: and its name" }
       draft.add_line(line, text)
     }
