@@ -5,7 +5,7 @@ import ./twelve
 type Verdict = fair(Size) | unfair(Unfair) | too_hard
 
 fn verdict(
-  drawn: Position,
+  drawn: Drawing,
   stated: Size?,
   search_limit: Size = solver.default_search_limit,
 ) -> Verdict {
@@ -16,33 +16,37 @@ fn verdict(
     }
   }
 
-  expect start == drawn.with_breaths(start.breaths) and start.is_won_by(moves)
+  expect start == Position.new(drawn, start.breaths) and start.is_won_by(moves)
   :fair(start.breaths)
 }
 
+fn drawing_of(start: Position) -> Drawing { picture.parse(picture.draw(start.lake, start.dragon)) }
+
 test "each of the twelve is settled with no breaths, its own, too few or plenty" {
   start = twelve.all[each(0..twelve.all.size)].start
-  expect verdict(start, none) == :fair(start.breaths)
+  drawn = drawing_of(start)
+  expect verdict(drawn, none) == :fair(start.breaths)
   for stated in 1..=99 {
-    expect verdict(start, stated)
+    expect verdict(drawn, stated)
       == if stated < start.breaths { :unfair(:needs(start.breaths)) } else { :fair(stated) }
   }
 }
 
 test "a lake may need a breath for every square" {
-  expect verdict(Position.from_picture("D ~", 0), none) == :fair(1)
-  expect verdict(Position.from_picture("~ D ~", 0), 1) == :unfair(:needs(2))
+  expect verdict(picture.parse("D ~"), none) == :fair(1)
+  expect verdict(picture.parse("~ D ~"), 1) == :unfair(:needs(2))
 }
 
 test "a pocket with no brake can't be finished, whatever is stated" {
-  drawn = Position.from_picture("D ~ ~ ~\n# ~ # #", 0)
+  drawn = picture.parse("D ~ ~ ~\n# ~ # #")
   expect verdict(drawn, each(none, some(1), some(99))) == :unfair(:cannot_be_finished)
 }
 
 test "a way with the stated breaths is enough, though the fewest is too hard to find" {
   start = twelve.all[11].start
-  expect verdict(start, 99, search_limit: 1000) == :fair(99)
-  expect verdict(start, each(none, some(1)), search_limit: 1000) == :too_hard
+  drawn = drawing_of(start)
+  expect verdict(drawn, 99, search_limit: 1000) == :fair(99)
+  expect verdict(drawn, each(none, some(1)), search_limit: 1000) == :too_hard
 }
 
 test "agrees with a plain search on made-up lakes, and a low limit only makes it give up" (
@@ -54,13 +58,13 @@ test "agrees with a plain search on made-up lakes, and a low limit only makes it
   var symbols: List<Text> = List.filled(12, "~")
   for (at, square) in obstacles { symbols[at % 12] = "{square.symbol}" }
   symbols[dragon % 12] = "D"
-  drawn = Position.from_picture(symbols.chunks(4).map(row => row.join(" ")).join("\n"), 0)
+  drawn = picture.parse(symbols.chunks(4).map(row => row.join(" ")).join("\n"))
   stated: Size? = if breaths is some(count) { count % 8 } else { none }
 
   var expected = Verdict.unfair(:cannot_be_finished)
-  if can_be_won(drawn.with_breaths(99)) {
+  if can_be_won(Position.new(drawn, 99)) {
     var fewest = 0
-    while not can_be_won(drawn.with_breaths(fewest)) { fewest += 1 }
+    while not can_be_won(Position.new(drawn, fewest)) { fewest += 1 }
     given = stated else fewest
     expected = if given < fewest { :unfair(:needs(fewest)) } else { :fair(given) }
   }

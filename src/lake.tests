@@ -1,15 +1,15 @@
 import ./picture
 
 fn slide_east(text: Str) -> Int {
-  (lake, dragon) = picture.parse(text)
-  lake.slide_length(dragon, :east)
+  drawn = picture.parse(text)
+  drawn.lake.slide_length(drawn.dragon, :east)
 }
 
 fn expect_breath(before: Str, direction: Direction, after: Str, frozen: Int) {
-  (start, dragon) = picture.parse(before)
-  var lake = copy start
-  expect lake.freeze_line(dragon, direction) == frozen
-  expect lake == picture.parse(after).0
+  drawn = picture.parse(before)
+  var lake = copy drawn.lake
+  expect lake.freeze_line(drawn.dragon, direction) == frozen
+  expect lake == picture.parse(after).lake
 }
 
 test "every kind of obstacle stops a slide, even with ice beyond it" {
@@ -37,4 +37,4 @@ test "rocks and banks shelter the water behind them" {
   expect_breath("D # ~ ~", :east, "D # ~ ~", 0)
 }
 
-expect picture.parse("D ~ o\n~ . ^").0.water_left() == 2
+expect picture.parse("D ~ o\n~ . ^").lake.water_left() == 2

@@ -1,8 +1,7 @@
 // Reads and checks a file of the player's own lakes. README.md gives its form.
 import ./bounds { Lakes, max_breaths, max_lakes, parse_breaths }
-import ./fairness { Unfair, is_fewest }
-import ./picture
-import ./position { Position }
+import ./fairness { Unfair, has_fewest_breaths }
+import ./picture { Drawing, Mark }
 import ./puzzle { Puzzle }
 import ./solver { LimitReached }
 
@@ -12,13 +11,13 @@ const blanks = ascii_set(" \t")
 
 pub data Fault { line: Int, reason: Text }
 
-// A lake as far as it's been read. `line` is its first, and its rows have no spaces.
+// A lake as far as it's been read. `line` is its first.
 type Draft {
   line: Int,
   name: Text,
   intro: Text? = none,
   breaths: Size? = none,
-  rows: List<Text> = [],
+  rows: List<List<Mark>> = [],
 }
 
 // Returns none if there are no lakes. Each is checked in full before the next is read, so that the
@@ -121,8 +120,7 @@ fn Draft.set_breaths(edit self, line: Int, value: Str) {
 }
 
 fn Draft.add_row(edit self, line: Int, text: Str) {
-  row = text.replace(" ", "")
-  if not row.chars.all(picture.is_symbol) {
+  row = picture.parse_row(text) catch _ {
     fail Fault { line, reason: "a row can hold only D ~ . o ^ # and spaces" }
   }
 
@@ -140,7 +138,7 @@ fn Draft.fault(self, complaint: Str) -> Fault {
 
 fn Draft.to_puzzle(self, search_limit: Size) -> Puzzle {
   claim if succeeds and @breaths is some(stated) { result.start.breaths == stated }
-  claim if succeeds and @breaths is none { is_fewest(result.start, result.start.breaths) }
+  claim if succeeds and @breaths is none { has_fewest_breaths(result.start) }
 
   drawn = @drawing()
   (start, solution) = fairness.check(drawn, @breaths, search_limit) catch e {
@@ -162,9 +160,8 @@ fn Draft.to_puzzle(self, search_limit: Size) -> Puzzle {
   Puzzle.from_file(@name, @intro else "", start, solution, search_limit)
 }
 
-// The squares and the dragon, with no breaths yet.
-fn Draft.drawing(self) -> Position {
-  claim if succeeds { not result.is_won() }
+fn Draft.drawing(self) -> Drawing {
+  claim if succeeds { result.lake.water_count() != 0 }
 
   if @rows.is_empty() { fail @fault("needs some rows") }
   rows = without_outer_bank(@rows)
@@ -172,24 +169,17 @@ fn Draft.drawing(self) -> Position {
     fail @fault("has to fit in {max_side} by {max_side} squares")
   }
 
-  spaced = rows.map(row => row.chars.map(symbol => "{symbol}").join(" ")).join("\n")
-  drawn = Position.from_picture(spaced, 0) catch e {
-    match e {
-      :not_one_dragon => fail @fault("needs exactly one dragon (D)")
-      :unknown_symbol => panic("each row's symbols were checked as it was read")
-    }
-  }
-
-  if drawn.is_won() { fail @fault("needs some water (~)") }
+  drawn = Drawing.from_rows(rows) catch _ { fail @fault("needs exactly one dragon (D)") }
+  if drawn.lake.water_left() == 0 { fail @fault("needs some water (~)") }
   drawn
 }
 
 // The rows all have to be of one length.
-fn without_outer_bank(rows: [Text]) -> List<Str> {
+fn without_outer_bank(rows: [List<Mark>]) -> List<List<Mark>> {
   var top = rows.size, bottom = 0, left = Int.max_value(), right = 0
   for at, row in rows {
-    for column, symbol in row.bytes {
-      if symbol == '#' { continue }
+    for column, mark in row {
+      if mark is :bank { continue }
       top = min(top, at)
       bottom = at
       left = min(left, column)
@@ -198,5 +188,5 @@ fn without_outer_bank(rows: [Text]) -> List<Str> {
   }
 
   if top == rows.size { return [] }
-  rows[top..=bottom].map(row => row[left..=right])
+  rows[top..=bottom].map(row => copy row[left..=right])
 }

@@ -1,3 +1,4 @@
+import ./position { Position }
 import ./twelve
 
 fn lakes_in(contents: [u8]) -> Lakes { parse(contents) else panic("the file has no lakes") }

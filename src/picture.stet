@@ -14,36 +14,47 @@ table style_of(square: Square) -> Style {
   :ice        => Style { color: :blue, background: :white }
 }
 
+// What one symbol stands for, and the square that's there.
+pub table Mark | square: Square {
+  bank         | :bank
+  rock         | :rock
+  otter_hole   | :otter_hole
+  water        | :water
+  ice          | :ice
+  dragon       | :ice
+}
+
+fn Mark.symbol(self) -> Char {
+  if self is :dragon { dragon_symbol } else { @square.symbol }
+}
+
+// A lake as it's drawn: its squares and its dragon, with no breaths yet.
+pub type Drawing { pub readonly lake: Lake, pub readonly dragon: Spot }
+  claim @lake.at(@dragon) == :ice
+
 pub type PictureError = unknown_symbol | not_one_dragon
 
-// Returns the lake and the dragon's spot, which is ice.
-pub fn parse(picture: Str) -> (Lake, Spot) {
-  var rows = List<List<Square>>(), dragons = List<Spot>()
-  for row, line in picture.lines() {
-    var squares = List<Square>()
-    for symbol in line.words() {
-      if symbol == "{dragon_symbol}" {
-        dragons.push(Spot { row, column: squares.size })
-        squares.push(:ice)
-      } else {
-        squares.push(parse_square(symbol))
-      }
-    }
+pub fn parse(picture: Str) -> Drawing { Drawing.from_rows(picture.lines().map(parse_row)) }
 
-    rows.push(squares)
+// Spaces are ignored. It only fails with `unknown_symbol`.
+pub fn parse_row(line: Str) -> List<Mark> { line.bytes.filter(byte => byte != ' ').map(parse_mark) }
+
+fn parse_mark(symbol: u8) -> Mark {
+  Mark.all.first_where(mark => mark.symbol() == Char(symbol)) else fail PictureError.unknown_symbol
+}
+
+// It only fails with `not_one_dragon`.
+pub fn Drawing.from_rows(rows: [List<Mark>]) -> Drawing {
+  var dragons = List<Spot>()
+  for row, marks in rows {
+    for column, mark in marks {
+      if mark is :dragon { dragons.push(Spot { row, column }) }
+    }
   }
 
   [dragon] = dragons else fail PictureError.not_one_dragon
-  (Lake { rows }, dragon)
-}
-
-pub fn is_symbol(symbol: Char) -> Bool {
-  symbol == dragon_symbol or Square.all.any(square => square.symbol == symbol)
-}
-
-fn parse_square(symbol: Str) -> Square {
-  Square.all.first_where(square => "{square.symbol}" == symbol)
-    else fail PictureError.unknown_symbol
+  lake = Lake { rows: rows.map(marks => marks.map(mark => mark.square)) }
+  Drawing { lake, dragon }
 }
 
 // Draws the lake inside a border of bank.
@@ -98,12 +109,12 @@ fn layout(lake: Lake, dragon: Spot) -> List<List<Run>> {
 }
 
 test "a drawing has a border, and fills out short rows with bank" {
-  (lake, dragon) = parse("~ o .\n^ D")
+  Drawing { lake, dragon } = parse("~ o .\n^ D")
   expect draw(lake, dragon) == "  # # # # #\n  # ~ o . #\n  # ^ D # #\n  # # # # #"
 }
 
 test "a picture gives the squares, and ice under the dragon" {
-  (lake, dragon) = parse("# ~ o\n^ . D")
+  Drawing { lake, dragon } = parse("# ~ o\n^ . D")
   expect lake == Lake { rows: [[:bank, :water, :otter_hole], [:rock, :ice, :ice]] }
   expect dragon == Spot { row: 1, column: 2 }
 }
@@ -111,3 +122,4 @@ test "a picture gives the squares, and ice under the dragon" {
 expect parse("~ ~") fails :not_one_dragon
 expect parse("D D") fails :not_one_dragon
 expect parse("D x") fails :unknown_symbol
+expect Square.all.all(square => parse_row("{square.symbol}")[0].square == square)

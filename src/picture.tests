@@ -32,14 +32,14 @@ test "a terminal shows every square in its own place and color" (rows: Rows, row
 }
 
 test "water is blue, ice is white, and no symbol is the color of its background" {
-  (lake, dragon) = parse("~ o . D ^")
+  Drawing { lake, dragon } = parse("~ o . D ^")
   cells = on_screen(draw(lake, dragon, :ansi16))[1].filter(cell => cell.symbol is not ' ' | '#')
   expect cells.map(cell => cell.style.background) == [:blue, :blue, :white, :white, :black]
   expect cells.all(cell => cell.style.color != cell.style.background)
 }
 
 test "every palette draws the same text, and leaves no style on what follows" {
-  (lake, dragon) = parse("~ o .\n^ D")
+  Drawing { lake, dragon } = parse("~ o .\n^ D")
   screen = on_screen("{draw(lake, dragon, each(ColorSupport.all))}\nx")
   plain = on_screen("{draw(lake, dragon)}\nx")
   for line, cells in screen {

@@ -1,6 +1,6 @@
 // The rules of play: which moves are allowed, what they cost, and when a lake is won.
 import ./lake { Direction, Lake, Spot, Square, is_in_line }
-import ./picture
+import ./picture { Drawing }
 
 pub type Move = slide(Direction) | breathe(Direction)
 pub type Refusal = blocked(Square) | out_of_breath | nothing_to_freeze
@@ -8,10 +8,12 @@ pub type Refusal = blocked(Square) | out_of_breath | nothing_to_freeze
 pub type Position { pub readonly lake: Lake, pub readonly dragon: Spot, pub readonly breaths: Size }
   claim @lake.at(@dragon) == :ice
 
+pub fn Position.new(drawing: Drawing, breaths: Size) -> Position {
+  Position { lake: drawing.lake, dragon: drawing.dragon, breaths }
+}
+
 pub fn Position.from_picture(text: Str, breaths: Size) -> Position {
-  (lake, dragon) = picture.parse(text)
-  if lake.at(dragon) != :ice { panic("a picture has ice under its dragon") }
-  Position { lake, dragon, breaths }
+  Position.new(picture.parse(text), breaths)
 }
 
 pub fn Position.with_breaths(self, breaths: Size) -> Position { Position { ..copy self, breaths } }
