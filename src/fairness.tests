@@ -1,4 +1,4 @@
-import ./lake { Square }
+import ./made_up { MadeUpLake }
 import ./plain_search { can_be_won }
 import ./twelve
 
@@ -23,7 +23,7 @@ fn verdict(
 fn drawing_of(start: Position) -> Drawing { picture.parse(picture.draw(start.lake, start.dragon)) }
 
 test "each of the twelve is settled with no breaths, its own, too few or plenty" {
-  start = twelve.all[each(0..twelve.all.size)].start
+  start = twelve.numbered(each(1..=twelve.all.size)).start
   drawn = drawing_of(start)
   expect verdict(drawn, none) == :fair(start.breaths)
   for stated in 1..=99 {
@@ -43,22 +43,18 @@ test "a pocket with no brake can't be finished, whatever is stated" {
 }
 
 test "a way with the stated breaths is enough, though the fewest is too hard to find" {
-  start = twelve.all[11].start
+  start = twelve.numbered(12).start
   drawn = drawing_of(start)
   expect verdict(drawn, 99, search_limit: 1000) == :fair(99)
   expect verdict(drawn, each(none, some(1)), search_limit: 1000) == :too_hard
 }
 
 test "agrees with a plain search on made-up lakes, and a low limit only makes it give up" (
-  obstacles: List<(u8, Square)>,
-  dragon: u8,
+  lake: MadeUpLake,
   breaths: u8?,
   search_limit: u8,
 ) {
-  var symbols: List<Text> = List.filled(12, "~")
-  for (at, square) in obstacles { symbols[at % 12] = "{square.symbol}" }
-  symbols[dragon % 12] = "D"
-  drawn = picture.parse(symbols.chunks(4).map(row => row.join(" ")).join("\n"))
+  drawn = made_up.drawing(lake)
   stated: Size? = if breaths is some(count) { count % 8 } else { none }
 
   var expected = Verdict.unfair(:cannot_be_finished)

@@ -1,6 +1,7 @@
 import ./lake { Direction }
 import ./notation
 import ./plain_search { can_be_won }
+import ./puzzle { with_limit }
 import ./twelve { BuiltIn }
 
 fn played(puzzle: Puzzle, moves: [Move]) -> Game {
@@ -18,7 +19,7 @@ fn with_spare(puzzle: Puzzle, spare: Size) -> Puzzle {
 }
 
 fn limited(lake: BuiltIn, spare: Size, search_limit: Size) -> Puzzle {
-  with_spare(twelve.with_limit(lake, search_limit), spare)
+  with_spare(with_limit(twelve.numbered(lake), search_limit), spare)
 }
 
 expect hint_after(twelve.numbered(1), "be") == :play([:slide(:east), :breathe(:south)])
@@ -94,8 +95,9 @@ test "after any wrong turn on any lake, a hint goes back as far as a plain searc
 test "off the known way, a hint with a limit is the same hint, or else can't tell" {
   moves = each("be e be", "be e be bs", "be e be e", "be e be bn e w")
   full = hint_after(twelve.numbered(2), moves)
-  var hints =
-    List.filled_by(40, search_limit => { hint_after(twelve.with_limit(2, search_limit), moves) })
+  var hints = List.filled_by(40, search_limit => {
+    hint_after(with_limit(twelve.numbered(2), search_limit), moves)
+  })
 
   hints.dedup()
   expect hints == [:cannot_tell, full]

@@ -1,6 +1,6 @@
 import ./lake { Spot }
 import ./notation
-import ./puzzle { Puzzle }
+import ./puzzle { with_limit }
 import ./twelve { BuiltIn }
 
 // Returns the reply to the last of these lines.
@@ -131,8 +131,8 @@ test "too few breaths are refused, and cost neither the moves nor the number tha
 }
 
 test "a number that can't be settled is refused, and isn't called too few" {
-  known = Puzzle.built_in("Long Reach", "", 20, "be e be", "D . . ~ ~ ~")
-  var session = Session.new([Puzzle.from_file(known.name, "", known.start, known.solution, 0)], 1)
+  long_reach = Puzzle.built_in("Long Reach", "", 20, "be e be", "D . . ~ ~ ~")
+  var session = Session.new([with_limit(long_reach, 0)], 1)
   _ = session.reply("be")
   before = copy session
   expect session.reply("breaths 1")
@@ -217,7 +217,7 @@ test "a hint can be typed as it's printed, and asking for one is free" {
 }
 
 test "a hint that can't be settled says so, and changes nothing" {
-  var session = Session.new([twelve.with_limit(12, 5)], 1)
+  var session = Session.new([with_limit(twelve.numbered(12), 5)], 1)
   _ = session.reply("bn n")
   before = copy session
   expect session.reply("hint") == "The otters can't tell from here."
@@ -307,12 +307,12 @@ type Steps = List<Step> where it.size <= 20
 fn Model.position(self) -> read Position { @positions[@positions.size - 1] }
 
 fn Model.breaths_of(self, lake: BuiltIn) -> Size {
-  @chosen_breaths.get(lake) else twelve.all[lake - 1].start.breaths
+  @chosen_breaths.get(lake) else twelve.numbered(lake).start.breaths
 }
 
 fn Model.begin(edit self, lake: BuiltIn) {
   @lake = lake
-  @positions = [twelve.all[lake - 1].start.with_breaths(@breaths_of(lake))]
+  @positions = [twelve.numbered(lake).start.with_breaths(@breaths_of(lake))]
 }
 
 fn Model.play(edit self, moves: [Move]) -> Text {
@@ -330,7 +330,7 @@ fn Model.act(edit self, step: Step) -> Text {
   match step {
     :moves(moves) => return @play(moves)
     :solve(left_out) => {
-      solution = twelve.all[@lake - 1].solution
+      solution = twelve.numbered(@lake).solution
       return @play(solution[..solution.size - left_out])
     }
     :undo(count) => {
@@ -344,7 +344,7 @@ fn Model.act(edit self, step: Step) -> Text {
     :restart => @begin(@lake)
     :breaths(count) => {
       // Each of the twelve comes with the fewest breaths that finish it.
-      if twelve.all[@lake - 1].start.breaths <= count <= 99 {
+      if twelve.numbered(@lake).start.breaths <= count <= 99 {
         @chosen_breaths[@lake] = count
         @begin(@lake)
       }
@@ -377,7 +377,7 @@ fn Model.expect_shown_in(self, reply: Str) {
   given = @positions[0].breaths
   expect drawing.count("D") == 1
   expect status.lines()[0] == "Breaths left: {position.breaths} of {given}. Water left: {water}."
-  expect status.contains("{twelve.all[@lake - 1].name} is glazed") == (water == 0)
+  expect status.contains("{twelve.numbered(@lake).name} is glazed") == (water == 0)
   expect status.contains("out of breath") == (water > 0 and position.breaths == 0)
 
   is_all_won = Set.of(@won).size == twelve.all.size
@@ -387,7 +387,7 @@ fn Model.expect_shown_in(self, reply: Str) {
 
 test "what the player sees agrees with a plain model" (first: BuiltIn, steps: Steps) {
   var session = Session.new(twelve.all, first)
-  var model = Model { lake: first, positions: [twelve.all[first - 1].start] }
+  var model = Model { lake: first, positions: [twelve.numbered(first).start] }
   for step in steps {
     before = copy model
     reply = session.reply(model.act(step))
@@ -395,7 +395,7 @@ test "what the player sees agrees with a plain model" (first: BuiltIn, steps: St
     if model != before { model.expect_shown_in(reply) }
 
     look = session.reply("look")
-    expect look.starts_with("Lake {model.lake} of 12: {twelve.all[model.lake - 1].name}\n")
+    expect look.starts_with("Lake {model.lake} of 12: {twelve.numbered(model.lake).name}\n")
     model.expect_shown_in(look)
 
     list = session.reply("lakes").lines()
@@ -423,8 +423,8 @@ type Errands = List<Errand> where it.size <= 12
 
 test "a lake takes any breaths that I've won it with, and hints then win it" (errands: Errands) {
   // It comes with the wasteful way, and its limit lets no search find a better one.
-  known = Puzzle.built_in("Two Ends", "", 9, Win.wasteful.moves, "~ ~ ~ . . D . . ~ ~ ~")
-  two_ends = Puzzle.from_file(known.name, "", known.start, known.solution, 0)
+  two_ends =
+    with_limit(Puzzle.built_in("Two Ends", "", 9, Win.wasteful.moves, "~ ~ ~ . . D . . ~ ~ ~"), 0)
   var session = Session.new([two_ends, two_ends], 1), enough = [4, 4]
   for errand in errands {
     if errand is :win(_) { _ = session.reply("restart") }

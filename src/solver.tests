@@ -1,4 +1,4 @@
-import ./lake { Square }
+import ./made_up { MadeUpLake }
 import ./picture
 import ./plain_search { can_be_won }
 import ./twelve
@@ -9,7 +9,7 @@ fn can_solve(position: Position) -> Bool {
 }
 
 test "each lake needs every one of its breaths" {
-  start = twelve.all[each(0..twelve.all.size)].start
+  start = twelve.numbered(each(1..=twelve.all.size)).start
   drawing = picture.draw(start.lake, start.dragon)
   expect can_solve(start)
   expect not can_solve(Position.from_picture(drawing, start.breaths - 1))
@@ -25,23 +25,15 @@ test "agrees with a plain search along any walk on the smaller lakes" (
   lake: u8,
   moves: List<Move>,
 ) {
-  var solver = Solver.new(), position = copy twelve.all[lake % 6].start
+  var solver = Solver.new(), position = copy twelve.numbered(lake % 6 + 1).start
   for move in moves {
     position = position.after(move) catch _ { continue }
     expect (solver.solve(position) is not none) == can_be_won(position)
   }
 }
 
-test "agrees with a plain search on made-up lakes" (
-  obstacles: List<(u8, Square)>,
-  start: u8,
-  breaths: u8,
-) {
-  var symbols: List<Text> = List.filled(12, "~")
-  for (at, square) in obstacles { symbols[at % 12] = "{square.symbol}" }
-  symbols[start % 12] = "D"
-  text = symbols.chunks(4).map(row => row.join(" ")).join("\n")
-  position = Position.from_picture(text, breaths % 7)
+test "agrees with a plain search on made-up lakes" (lake: MadeUpLake, breaths: u8) {
+  position = Position.new(made_up.drawing(lake), breaths % 7)
   expect can_solve(position) == can_be_won(position)
 }
 
@@ -49,7 +41,7 @@ test "what's remembered for one number of breaths doesn't mislead it for another
   lake: u8,
   tries: List<u8>,
 ) {
-  start = twelve.all[lake % 8].start
+  start = twelve.numbered(lake % 8 + 1).start
   var solver = Solver.new()
   for drawn in tries {
     breaths = drawn % 24
@@ -59,17 +51,17 @@ test "what's remembered for one number of breaths doesn't mislead it for another
 
 test "the limit counts each stop, over all of a solver's searches" {
   // The three breaths are tried from one, two and three stops.
-  start = twelve.all[0].start
+  start = twelve.numbered(1).start
   var short = Solver.new(5), enough = Solver.new(6)
   expect short.solve(start) fails LimitReached {}
-  expect enough.solve(start) == twelve.all[0].solution
+  expect enough.solve(start) == twelve.numbered(1).solution
   expect enough.solve(start) fails LimitReached {}
 }
 
 // A hint tries the stops from a position at most once, since it then has a win or a dead end. So no
 // hint costs more than the sum over all the positions that aren't ruled out by their water.
 test "no hint on a copy of the twelve lakes can reach the limit, whatever was played" {
-  var waiting: List<Position> = [twelve.all[each(0..twelve.all.size)].start]
+  var waiting: List<Position> = [twelve.numbered(each(1..=twelve.all.size)).start]
   var seen = Set<Position>(), stops = 0
   while waiting.pop() is some(position) {
     if seen.has(position) or position.lake.water_left() > 3 * position.breaths { continue }
@@ -116,7 +108,7 @@ fn groups_from(start: Position) -> Map<StopGroup, List<Int>> {
 test "nor can a hint reach it with any other number of breaths" {
   set_time_limit(120s)
 
-  start = twelve.all[each(0..twelve.all.size)].start
+  start = twelve.numbered(each(1..=twelve.all.size)).start
   groups = groups_from(start.with_breaths(99))
     .map((group, counts) => (group.lake.water_left(), group.dragons.size, copy counts))
 
@@ -155,7 +147,7 @@ test "a win is retraced with its own breaths, and the fewest slides to each" (
   wandering: List<Move>,
 ) {
   // The game makes any of the moves that leave a way to win, and then takes that way.
-  start = twelve.all[lake % 9].start.with_breaths(99)
+  start = twelve.numbered(lake % 9 + 1).start.with_breaths(99)
   var solver = Solver.new(), past = List<Position>(), position = copy start
   for move in wandering {
     next = position.after(move) catch _ { continue }
