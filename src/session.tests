@@ -245,34 +245,53 @@ test "help repeats the rules, and a bad number is explained for its own command"
   expect last_reply(1, ["lake 13"]) == "The lakes are numbered from 1 to 12."
 }
 
-type Typed =
-  | move(Move)
-  | undo(u8)
+// A line for tests to generate. Random moves seldom win, so `solve` picks one of a few ways that
+// the test has ready.
+type Step =
+  | moves(Moves)
+  | solve(u8)
+  | undo(UpToThree)
   | restart
   | breaths(u8)
-  | hint
   | next
-  | lake(u8)
+  | lake(UpToThirteen)
   | lakes
+  | hint
   | help
+  | typo
   | r
   | q
 
-fn Typed.line(self) -> Text {
+type Moves = List<Move> where 1 <= it.size <= 6
+type UpToThree = Int where 0 <= it <= 3
+type UpToThirteen = Int where 0 <= it <= 13
+
+fn Step.line(self, ways: [List<Move>]) -> Text {
   match self {
-    :move(move) => notation.write_moves([move])
-    :undo(count) => "undo {count % 4}"
+    :moves(moves) => notation.write_moves(moves)
+    :solve(pick) => notation.write_moves(picked(ways, pick))
+    :undo(count) => "undo {count}"
     :breaths(count) => "breaths {count}"
-    :lake(number) => "lake {number % 14}"
+    :lake(number) => "lake {number}"
     else => "{self}"
   }
 }
 
-test "any run of commands is understood, and every reply fits 80 columns" (lines: List<Typed>) {
+fn picked(ways: [List<Move>], pick: u8) -> [Move] { ways[pick % ways.size] }
+
+// A lake's solution, whole and then less one or two moves at its end.
+fn ways_on(lake: BuiltIn) -> List<List<Move>> {
+  solution = twelve.numbered(lake).solution
+  List.filled_by(3, left_out => copy solution[..solution.size - left_out])
+}
+
+test "in any run, all but a typo is understood, and every reply fits 80 columns" (
+  steps: List<Step>,
+) {
   var session = Session.new(twelve.all, 1)
-  for typed in lines {
-    reply = session.reply(typed.line())
-    expect reply != words.not_understood(:unknown_word)
+  for step in steps {
+    reply = session.reply(step.line(ways_on(session.number)))
+    expect (reply == words.not_understood(:unknown_word)) == (step is :typo)
     expect reply.lines().all(line => line.size <= 80)
   }
 }
@@ -285,25 +304,6 @@ type Model {
   chosen_breaths: Map<BuiltIn, Size> = Map(),
 }
 
-// Random moves seldom win, so `solve` types a lake's solution, less a few moves at its end.
-type Step =
-  | moves(Moves)
-  | solve(Few)
-  | undo(Few)
-  | restart
-  | breaths(Asked)
-  | next
-  | lake(BuiltIn)
-  | hint
-  | typo
-  | r
-  | q
-
-type Moves = List<Move> where 1 <= it.size <= 6
-type Few = Int where 0 <= it <= 2
-type Asked = Int where 0 <= it <= 100
-type Steps = List<Step> where it.size <= 20
-
 fn Model.position(self) -> read Position { @positions[@positions.size - 1] }
 
 fn Model.breaths_of(self, lake: BuiltIn) -> Size {
@@ -315,32 +315,20 @@ fn Model.begin(edit self, lake: BuiltIn) {
   @positions = [twelve.numbered(lake).start.with_breaths(@breaths_of(lake))]
 }
 
-fn Model.play(edit self, moves: [Move]) -> Text {
+fn Model.play(edit self, moves: [Move]) {
   for move in moves {
     next = @position().after(move) catch _ { break }
     if next.is_won() { @won.push(@lake) }
     @positions.push(next)
   }
-
-  notation.write_moves(moves)
 }
 
-// Takes a step, and returns the line that a player would type for it.
-fn Model.act(edit self, step: Step) -> Text {
+fn Model.act(edit self, step: Step) {
   match step {
-    :moves(moves) => return @play(moves)
-    :solve(left_out) => {
-      solution = twelve.numbered(@lake).solution
-      return @play(solution[..solution.size - left_out])
-    }
-    :undo(count) => {
-      if count < @positions.size { @positions.truncate(@positions.size - count) }
-      return "undo {count}"
-    }
-    :lake(lake) => {
-      @begin(lake)
-      return "lake {lake}"
-    }
+    :moves(moves) => @play(moves)
+    :solve(pick) => @play(picked(ways_on(@lake), pick))
+    :undo(count) => if count < @positions.size { @positions.truncate(@positions.size - count) }
+    :lake(lake) => if 1 <= lake <= 12 { @begin(lake) }
     :restart => @begin(@lake)
     :breaths(count) => {
       // Each of the twelve comes with the fewest breaths that finish it.
@@ -348,18 +336,14 @@ fn Model.act(edit self, step: Step) -> Text {
         @chosen_breaths[@lake] = count
         @begin(@lake)
       }
-
-      return "breaths {count}"
     }
     :next => {
       numbers = List.filled_by(twelve.all.size, index => index + 1)
       others = numbers[@lake..] + numbers[..@lake - 1]
       if others.find_where(lake => not @won.has(lake)) is some(at) { @begin(others[at]) }
     }
-    :hint | :typo | :r | :q => {}
+    :lakes | :hint | :help | :typo | :r | :q => {}
   }
-
-  "{step}"
 }
 
 // Reads a reply as the player does, and counts the water in its drawing.
@@ -385,12 +369,15 @@ fn Model.expect_shown_in(self, reply: Str) {
   expect reply.ends_with(words.morning) == (water == 0 and is_all_won)
 }
 
+type Steps = List<Step> where it.size <= 24
+
 test "what the player sees agrees with a plain model" (first: BuiltIn, steps: Steps) {
   var session = Session.new(twelve.all, first)
   var model = Model { lake: first, positions: [twelve.numbered(first).start] }
   for step in steps {
     before = copy model
-    reply = session.reply(model.act(step))
+    reply = session.reply(step.line(ways_on(model.lake)))
+    model.act(step)
     expect not session.has_quit
     if model != before { model.expect_shown_in(reply) }
 
@@ -416,24 +403,19 @@ table Win   | moves: Str {
   wasteful  | "be bw e be w bw"
 }
 
-type Errand = win(Win) | undo | restart | breaths(UpToFive) | lake(OneOfTwo)
-type UpToFive = Int where 1 <= it <= 5
-type OneOfTwo = Int where 1 <= it <= 2
-type Errands = List<Errand> where it.size <= 12
+// The steps that bear on the breaths of two copies of that lake.
+type TwoEndsStep = Step where it is :solve(_) | :undo(1) | :restart | :breaths(1..=5) | :lake(1..=2)
+type TwoEndsSteps = List<TwoEndsStep> where it.size <= 12
 
-test "a lake takes any breaths that I've won it with, and hints then win it" (errands: Errands) {
+test "a lake takes any breaths that I've won it with, and hints then win it" (steps: TwoEndsSteps) {
   // It comes with the wasteful way, and its limit lets no search find a better one.
   two_ends =
     with_limit(Puzzle.built_in("Two Ends", "", 9, Win.wasteful.moves, "~ ~ ~ . . D . . ~ ~ ~"), 0)
+  wins = Win.all.map(win => notation.parse_moves(win.moves))
   var session = Session.new([two_ends, two_ends], 1), enough = [4, 4]
-  for errand in errands {
-    if errand is :win(_) { _ = session.reply("restart") }
-    _ = session.reply(match errand {
-      :win(win) => "{win.moves}"
-      :breaths(count) => "breaths {count}"
-      :lake(number) => "lake {number}"
-      :undo | :restart => "{errand}"
-    })
+  for step in steps {
+    if step is :solve(_) { _ = session.reply("restart") }
+    _ = session.reply(step.line(wins))
 
     game = session.game
     edit fewest = enough[session.number - 1]
