@@ -5,7 +5,7 @@ import ./solver { Solver }
 
 pub type Unfair = needs(Size) | cannot_be_finished
 
-// Whether its breaths can finish the lake from this start, and no fewer can.
+// Whether this start has enough breaths to finish its lake, and no fewer would do.
 pub spec fn has_fewest_breaths(start: Position) -> Bool {
   not start.is_lost() and needs_more_than(start.lake, start.dragon, start.breaths - 1)
 }

@@ -4,8 +4,8 @@ import ./notation
 import ./position { Move, Position, breaths_in, wins_with_its_breaths }
 import ./solver { Solver }
 
-// Any search of the twelve soon ends. One of a player's lake might not, so each hint and each
-// `with_breaths` has a limit there.
+// Where a lake came from. The twelve are quick to search in full, but a player's own lake may not
+// be, so each hint and each `with_breaths` on it has a limit.
 pub type Origin = built_in | from_file(search_limit: Size)
 
 pub type Puzzle {
